@@ -1,0 +1,154 @@
+// The paper strip, and the rules for where it may lie.
+import ./grid { Corner, Heading, Turn }
+
+// The strip begins here. This corner has no letter, so no letter may return to it.
+pub const tail = Corner { x: 0, y: 0 }
+pub const first_heading = Heading.east
+
+// Y counts as a consonant.
+pub fn turn_for(letter: u8) -> Turn {
+  if letter is 'a' | 'e' | 'i' | 'o' | 'u' { :left } else { :right }
+}
+
+// One letter's piece of the strip. It runs along the grid edge that starts at `from`, and then
+// folds at the corner `at`, where the letter is written.
+pub data Fold {
+  letter: u8,
+  from: Corner,
+  at: Corner,
+  arriving: Heading,
+  leaving: Heading,
+  is_scale: Bool,
+}
+
+spec fn is_folded_by_its_letter(fold: Fold) -> Bool {
+  is_vowel = any vowel in "aeiou".bytes { vowel == fold.letter }
+  fold.at.x == fold.from.x + fold.arriving.dx
+    and fold.at.y == fold.from.y + fold.arriving.dy
+    and fold.leaving == fold.arriving.turned(if is_vowel { :left } else { :right })
+}
+
+spec fn runs_between(fold: Fold, a: Corner, b: Corner) -> Bool {
+  (fold.from == a and fold.at == b) or (fold.from == b and fold.at == a)
+}
+
+pub type Strip { pub readonly folds: List<Fold> }
+  // Each letter advances the strip one step from the last, and folds it to its own side.
+  claim every fold in @folds { is_folded_by_its_letter(fold) }
+  claim if @folds.size > 0 {
+    @folds[0].from == tail and @folds[0].arriving == first_heading
+  }
+  claim every i in 1..@folds.size {
+    @folds[i].from == @folds[i - 1].at and @folds[i].arriving == @folds[i - 1].leaving
+  }
+  // It touches itself only where the letters match.
+  claim every fold in @folds { fold.at != tail }
+  claim every i in 0..@folds.size {
+    every j in 0..i {
+      if @folds[i].at == @folds[j].at { @folds[i].letter == @folds[j].letter }
+    }
+  }
+  // Each return to a corner earns a scale, and nothing else does.
+  claim every i in 0..@folds.size {
+    @folds[i].is_scale == (any j in 0..i { @folds[j].at == @folds[i].at })
+  }
+  // It never runs along an edge twice, in either direction. No code tests for that, since it
+  // follows from the rule about letters, as `next_edge_is_new` shows.
+  claim every i in 0..@folds.size {
+    every j in 0..i { not runs_between(@folds[j], @folds[i].from, @folds[i].at) }
+  }
+  // If the corners were colored like a chessboard, it would leave one color across the page, and
+  // the other up or down.
+  claim every fold in @folds {
+    ((fold.from.x + fold.from.y) % 2 == 0) == (fold.arriving.dy == 0)
+  }
+
+pub fn Strip.new() -> Strip { Strip { folds: [] } }
+
+pub fn Strip.head(self) -> Corner { @folds.last()?.at else tail }
+
+pub fn Strip.heading(self) -> Heading { @folds.last()?.leaving else first_heading }
+
+// The next letter lands here, whichever letter it is.
+pub fn Strip.ahead(self) -> Corner { @head().step(@heading()) }
+
+pub fn Strip.letter_at(self, corner: Corner) -> u8? {
+  @folds.first_where(fold => fold.at == corner)?.letter
+}
+
+pub fn Strip.scales(self) -> Int { @folds.count(fold => fold.is_scale) }
+
+// Whether the next corner is the tail, or has some other letter.
+pub spec fn would_collide(strip: Strip, letter: u8) -> Bool {
+  strip.ahead() == tail
+    or (any fold in strip.folds { fold.at == strip.ahead() and fold.letter != letter })
+}
+
+// The edge in front of the head isn't the one that letter `j` ran along.
+proof fn next_edge_is_new(strip: Strip, j: Int) {
+  require 0 <= j < strip.folds.size
+  claim not runs_between(strip.folds[j], strip.head(), strip.ahead())
+
+  earlier = strip.folds[j]
+  last = strip.folds[strip.folds.size - 1]
+
+  // The chessboard rules out running backward along an edge.
+  prove ((last.at.x + last.at.y) % 2 == 0) == (last.leaving.dy == 0)
+  prove not (earlier.from == strip.ahead() and earlier.at == last.at)
+
+  // To run forward along one, the strip would have to leave a corner twice by the same side. It has
+  // the same letter both times, so it would also have arrived twice by the same edge.
+  if j > 0 and earlier.from == last.at and earlier.arriving == last.leaving {
+    first_visit = strip.folds[j - 1]
+    prove first_visit.letter == last.letter
+    prove first_visit.arriving == last.arriving
+    prove runs_between(first_visit, last.from, last.at)
+  }
+}
+
+// Adds a letter, or returns false if it would collide.
+pub fn Strip.push(edit self, letter: u8) -> Bool {
+  claim result == not would_collide(old self, letter)
+  claim if not result { identical(self, old self) }
+  claim if result {
+    @folds.size == old @folds.size + 1 and @folds[old @folds.size].letter == letter
+  }
+
+  claim @folds[..old @folds.size] == old @folds
+
+  at = @ahead()
+  held = @letter_at(at)
+  if at == tail or (held is some(other) and other != letter) { return false }
+
+  prove every j in 0..@folds.size { not runs_between(@folds[j], @head(), at) } by {
+    next_edge_is_new(self, j)
+  }
+
+  arriving = @heading()
+  leaving = arriving.turned(turn_for(letter))
+  @folds.push(Fold { letter, from: @head(), at, arriving, leaving, is_scale: held is not none })
+  true
+}
+
+// Adds letters up to the first that would collide, and returns that one's position.
+pub fn Strip.spell(edit self, letters: [u8]) -> Size? {
+  spec start = old @folds.size
+  claim @folds.size == start + (result else letters.size)
+  claim @folds[..start] == old @folds
+  claim every i in start..@folds.size { @folds[i].letter == letters[i - start] }
+  claim if result is some(i) { i < letters.size and would_collide(self, letters[i]) }
+
+  for i, letter in letters {
+    if not @push(letter) { return i }
+  }
+
+  none
+}
+
+// Cuts the strip back to its first `size` letters.
+pub fn Strip.truncate(edit self, size: Size) {
+  require size <= @folds.size
+  claim @folds == old @folds[..size]
+
+  @folds.truncate(size)
+}
