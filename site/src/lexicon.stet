@@ -1,0 +1,48 @@
+// The built-in word list. The files in words/ hold stems, sorted by the endings that they take.
+import ./endings { with_e_ending, with_ing, with_s }
+
+const nouns: Str = embed "words/nouns.txt"
+const verbs: Str = embed "words/verbs.txt"
+const irregular_verbs: Str = embed "words/irregular_verbs.txt"
+const adjectives: Str = embed "words/adjectives.txt"
+const others: Str = embed "words/others.txt"
+
+// Every word that may be played, in alphabetical order.
+pub const all_words: List<Text> = build_list()
+
+// Plain words of a middling length, from which the program spells its own routes.
+pub const everyday_words: List<Text> = in_order(
+  [nouns, verbs, irregular_verbs, adjectives].flat_map(stems).filter(word => 4 <= word.size <= 7)
+)
+
+fn stems(file: Str) -> List<Text> { file.words().list().map(word => Text(word)) }
+
+fn in_order(words: [Text]) -> List<Text> {
+  var distinct = List<Text>()
+  for word in words.sorted() {
+    if distinct.last() != word { distinct.push(word) }
+  }
+
+  distinct
+}
+
+fn build_list() -> List<Text> {
+  var words = [nouns, verbs, irregular_verbs, adjectives, others].flat_map(stems)
+  for stem in [nouns, verbs, irregular_verbs].flat_map(stems) { words.push(with_s(stem)) }
+  for stem in [verbs, irregular_verbs].flat_map(stems) { words.push(with_ing(stem)) }
+  for stem in stems(verbs) { words.push(with_e_ending(stem, "ed")) }
+  for stem in stems(adjectives) {
+    words.extend([with_e_ending(stem, "er"), with_e_ending(stem, "est")])
+  }
+
+  in_order(words)
+}
+
+pub fn is_listed(word: Str) -> Bool {
+  all_words.get(all_words.partition_point(listed => listed < word)) == word
+}
+
+pub fn starting_with(prefix: Str) -> [Text] {
+  rest = all_words[all_words.partition_point(listed => listed < prefix)..]
+  rest[..rest.partition_point(listed => listed.starts_with(prefix))]
+}
