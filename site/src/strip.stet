@@ -144,11 +144,3 @@ pub fn Strip.spell(edit self, letters: [u8]) -> Size? {
 
   none
 }
-
-// Cuts the strip back to its first `size` letters.
-pub fn Strip.truncate(edit self, size: Size) {
-  require size <= @folds.size
-  claim @folds == old @folds[..size]
-
-  @folds.truncate(size)
-}
