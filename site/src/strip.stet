@@ -144,3 +144,14 @@ pub fn Strip.spell(edit self, letters: [u8]) -> Size? {
 
   none
 }
+
+// Two strips that begin with the same letters lie along the same path.
+pub proof fn same_letters_same_path(a: Strip, b: Strip, size: Int) {
+  require 0 <= size <= a.folds.size and size <= b.folds.size
+  require every i in 0..size { a.folds[i].letter == b.folds[i].letter }
+  claim every i in 0..size {
+    a.folds[i].at == b.folds[i].at and a.folds[i].leaving == b.folds[i].leaving
+  }
+
+  if size > 0 { same_letters_same_path(a, b, size - 1) }
+}

@@ -1,0 +1,71 @@
+// A puzzle is a scattering of pearls, with the route that they were placed along.
+import ./dragon { Dragon, spelling }
+import ./grid { Corner }
+import ./strip { Strip, same_letters_same_path }
+
+// The route is a Dragon, so it keeps every rule that a player's has to.
+pub type Puzzle { pub readonly route: Dragon, pub readonly pearls: List<Corner> }
+  claim @pearls.size > 0
+  claim every pearl in @pearls {
+    any fold in @route.strip.folds { fold.at == pearl }
+  }
+  claim every i in 0..@pearls.size {
+    every j in 0..i { @pearls[i] != @pearls[j] }
+  }
+
+// Puts a pearl under each of the route's letters whose position is in `places`, and under its last.
+pub fn Puzzle.new(take route: Dragon, places: [Size]) -> Puzzle {
+  require route.strip.folds.size > 0
+  require every place in places { place < route.strip.folds.size }
+  claim result.route == route
+
+  folds = route.strip.folds
+  var pearls: List<Corner> = [folds[folds.size - 1].at]
+  for place in places {
+    if not pearls.has(folds[place].at) { pearls.push(folds[place].at) }
+  }
+
+  Puzzle { route, pearls }
+}
+
+// The number of words to match or beat.
+pub fn Puzzle.par(self) -> Int { @route.words.size }
+
+pub fn Puzzle.pearls_left(self, strip: Strip) -> List<Corner> {
+  claim result == @pearls.filter(pearl => every fold in strip.folds { fold.at != pearl })
+
+  @pearls.filter(pearl => strip.letter_at(pearl) is none)
+}
+
+pub fn Puzzle.is_solved_by(self, strip: Strip) -> Bool {
+  claim result == (every pearl in @pearls {
+    any fold in strip.folds { fold.at == pearl }
+  })
+
+  @pearls.all(pearl => strip.letter_at(pearl) is not none)
+}
+
+// These two say that every puzzle can be solved at par. A player who types the route's words is
+// never refused, and ends with every pearl.
+pub proof fn the_route_is_never_refused(puzzle: Puzzle, dragon: Dragon) {
+  spec played = dragon.words.size
+
+  require played < puzzle.route.words.size and dragon.words == puzzle.route.words[..played]
+
+  claim dragon.try_out(puzzle.route.words[played]).refusal is none
+
+  route = puzzle.route
+  word = route.words[played]
+  trial = dragon.try_out(word)
+  prove route.words == dragon.words + [word] + route.words[played + 1..]
+  prove spelling(route.words)
+    == spelling(dragon.words) + word.bytes + spelling(route.words[played + 1..])
+  same_letters_same_path(trial.strip, route.strip, trial.strip.folds.size)
+}
+
+pub proof fn the_route_gathers_every_pearl(puzzle: Puzzle, dragon: Dragon) {
+  require dragon.words == puzzle.route.words
+  claim puzzle.is_solved_by(dragon.strip)
+
+  same_letters_same_path(dragon.strip, puzzle.route.strip, dragon.strip.folds.size)
+}
