@@ -30,3 +30,26 @@ pub fn Corner.step(self, heading: Heading) -> Corner {
 
 // The number of steps between two corners, if nothing is in the way.
 pub fn Corner.distance(self, other: Corner) -> Int { (@x - other.x).abs() + (@y - other.y).abs() }
+
+pub data Bounds { left: Int, top: Int, right: Int, bottom: Int }
+
+pub fn Bounds.around(first: Corner, others: [Corner]) -> Bounds {
+  claim result.holds(first) and (every corner in others { result.holds(corner) })
+
+  var bounds = Bounds { left: first.x, top: first.y, right: first.x, bottom: first.y }
+  for corner in others {
+    bounds.left = min(bounds.left, corner.x)
+    bounds.top = min(bounds.top, corner.y)
+    bounds.right = max(bounds.right, corner.x)
+    bounds.bottom = max(bounds.bottom, corner.y)
+  }
+
+  bounds
+}
+
+pub fn Bounds.holds(self, corner: Corner) -> Bool {
+  @left <= corner.x <= @right and @top <= corner.y <= @bottom
+}
+
+// The length of the longer side.
+pub fn Bounds.span(self) -> Int { max(@right - @left, @bottom - @top) }

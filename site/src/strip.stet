@@ -76,6 +76,8 @@ pub fn Strip.letter_at(self, corner: Corner) -> u8? {
   @folds.first_where(fold => fold.at == corner)?.letter
 }
 
+pub fn Strip.corners(self) -> List<Corner> { @folds.map(fold => fold.at) }
+
 pub fn Strip.scales(self) -> Int { @folds.count(fold => fold.is_scale) }
 
 // Whether the next corner is the tail, or has some other letter.
