@@ -1,0 +1,89 @@
+// The board: the grid, the pearls, and the dragon with its letters.
+import extra/zoomable { Zoomable }
+import ./creature { Body, Head }
+import ./geometry { Frame, inside_of, placed, square }
+import ./grid { Corner }
+import ./strip { Fold, Strip }
+
+const view_side = 1000
+
+pub view Board(strip: Strip, pearls: [Corner], description: Str) {
+  live frame = Frame.around(strip.corners() + pearls + [strip.ahead()])
+
+  <Zoomable label="Board" fills={true}>
+    <svg
+      id="board"
+      viewBox="{-view_side / 2} {-view_side / 2} {view_side} {view_side}"
+      role="img"
+      aria-label={description}
+    >
+      <Paints/>
+      <g class="camera" style.scale="{F64(view_side) / F64(@frame.side)}">
+        <g class="camera" style.translate="{-@frame.x}px {-@frame.y}px">
+          <Grid frame={@frame}/>
+          <Scene strip={strip} pearls={pearls}/>
+        </g>
+      </g>
+    </svg>
+  </Zoomable>
+}
+
+view Paints() {
+  <defs>
+    <pattern id="grid" x="-50" y="-50" width={square} height={square} patternUnits="userSpaceOnUse">
+      <path class="grid-line" d="M0,50H100M50,0V100"/>
+      <circle class="grid-dot" cx="50" cy="50" r="3.5"/>
+    </pattern>
+    <radialGradient id="nacre" cx="0.36" cy="0.3" r="0.8">
+      <stop offset="0" stop-color="#ffffff"/>
+      <stop offset="0.45" stop-color="#f3ecf7"/>
+      <stop offset="0.8" stop-color="#bfc6ea"/>
+      <stop offset="1" stop-color="#8f93c9"/>
+    </radialGradient>
+    <radialGradient id="glow">
+      <stop offset="0.3" stop-color="#cdd9ff" stop-opacity="0.5"/>
+      <stop offset="1" stop-color="#cdd9ff" stop-opacity="0"/>
+    </radialGradient>
+  </defs>
+}
+
+// The grid has no edge, so this reaches well past the frame, to fill a board of any shape.
+view Grid(frame: Frame) {
+  reach = 3 * frame.side
+  <rect x={frame.x - reach} y={frame.y - reach} width={2 * reach} height={2 * reach} fill="url(#grid)"/>
+}
+
+view Scene(strip: Strip, pearls: [Corner]) {
+  <Body strip={strip}/>
+  for i, fold in strip.folds key i {
+    <Letter fold={fold} is_covered={pearls.has(fold.at)}/>
+  }
+  <Head strip={strip}/>
+  for i, fold in strip.folds key i {
+    if fold.is_scale { <Scale fold={fold}/> }
+  }
+  for i, pearl in pearls key i {
+    <Pearl at={pearl} letter={strip.letter_at(pearl)}/>
+  }
+}
+
+view Letter(fold: Fold, is_covered: Bool) {
+  (x, y) = inside_of(fold)
+  <text class="letter" class.covered={is_covered} transform={placed(fold.at)} x={x} y={y}>"{Char(fold.letter)}"</text>
+}
+
+view Scale(fold: Fold) {
+  <g class="scale" transform={placed(fold.at)}>
+    <path d="M0,-38C30,-38 38,-20 38,-6 38,16 18,34 0,44-18,34-38,16-38,-6-38,-20-30,-38 0,-38Z"/>
+    <text>"{Char(fold.letter)}"</text>
+  </g>
+}
+
+// A pearl that's been gathered shows the letter that landed on it.
+view Pearl(at: Corner, letter: u8?) {
+  <g class="pearl" class.gathered={letter is not none} transform={placed(at)}>
+    <circle class="glow" r="56" fill="url(#glow)"/>
+    <circle class="orb" r="24" fill="url(#nacre)"/>
+    if letter is some(landed) { <text>"{Char(landed)}"</text> }
+  </g>
+}

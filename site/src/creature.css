@@ -1,0 +1,40 @@
+.paper {
+  fill: var(--paper-front);
+  stroke: rgb(40 0 10 / 0.35);
+  stroke-width: 1.5;
+  stroke-linejoin: round;
+}
+
+.back .paper { fill: var(--paper-back) }
+.fins, .gold { fill: var(--gold) }
+.back .fins, .dark-gold, .shaded-half .gold { fill: var(--dark-gold) }
+.flipped { scale: 1 -1 }
+.light { fill: var(--paper-front) }
+.shade { fill: var(--paper-back) }
+
+.ribs {
+  fill: none;
+  stroke: rgb(255 220 150 / 0.45);
+  stroke-width: 3;
+  stroke-linecap: round;
+  stroke-linejoin: round;
+}
+
+.head {
+  filter: drop-shadow(0 0 4px rgb(10 5 25 / 0.7));
+  transition: translate 0.16s ease-out, rotate 0.16s ease-out;
+}
+
+.cheek { fill: #f2603f }
+.shaded-half .cheek { fill: #cf3a2c }
+.brow { fill: #ff9466 }
+.shaded-half .brow { fill: #e9573a }
+.eye { fill: #fff8e6 }
+.pupil { fill: #2a0f1c }
+
+.whisker {
+  fill: none;
+  stroke: var(--gold);
+  stroke-width: 2.5;
+  stroke-linecap: round;
+}
