@@ -9,11 +9,20 @@
   --gold: #f6c452;
   --dark-gold: #d99a32;
   --night: #141a3a;
+  --clash: #cf1474;
   --desk: #f8f0e0;
+  --vowel: #0b6e63;
+  --consonant: #a04a08;
+  --clash-text: #b80f66;
 }
 
 @media (prefers-color-scheme: dark) {
-  :root { --desk: #1b1720 }
+  :root {
+    --desk: #1b1720;
+    --vowel: #6fe3d0;
+    --consonant: #ffb774;
+    --clash-text: #ff86c3;
+  }
 }
 
 body { background: var(--desk) }

@@ -1,22 +1,25 @@
 import ./board { Board }
+import ./entry { Entry }
 import ./game
 
 view Page() {
-  var draft = ""
-
-  <div class="game">
+  <div class="game" on.keydown={steer_to_field(event)}>
     <header>
       <h1>"The Paper Dragon"</h1>
     </header>
     <main>
       <div class="night">
-        <Board strip={game.dragon.strip} pearls={game.puzzle.pearls} description="The dragon"/>
+        <Board picture={game.picture}/>
       </div>
       <div class="desk">
-        <form on.submit={if game.play(@draft) { @draft = "" }}>
-          <input aria-label="Your word" value={edit @draft}/>
-        </form>
+        <Entry/>
       </div>
     </main>
   </div>
+}
+
+// A letter goes into the word, wherever the focus was.
+fn steer_to_field(event: KeyEvent) {
+  if event.in_text_field or event.ctrl or event.meta or event.alt { return }
+  if event.key.size == 1 and event.key[0] is 'a'..='z' | 'A'..='Z' { Window.focus("word") }
 }

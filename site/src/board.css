@@ -15,13 +15,14 @@ svg {
 .grid-dot { fill: rgb(170 190 255 / 0.4) }
 
 text {
-  font: 700 31px var(--font-heading);
+  font: 700 29px var(--font-heading);
   text-anchor: middle;
   text-transform: uppercase;
   dominant-baseline: central;
 }
 
 .letter { fill: #fff6e0 }
+.letter.on-plain-paper { fill: #5a2420 }
 .letter.covered { opacity: 0 }
 .scale text, .pearl text { fill: #2a1a3a }
 

@@ -3,25 +3,27 @@ import extra/zoomable { Zoomable }
 import ./creature { Body, Head }
 import ./geometry { Frame, inside_of, placed, square }
 import ./grid { Corner }
-import ./strip { Fold, Strip }
+import ./marks { Clash, Fork }
+import ./picture { Picture }
+import ./strip { Fold }
 
 const view_side = 1000
 
-pub view Board(strip: Strip, pearls: [Corner], description: Str) {
-  live frame = Frame.around(strip.corners() + pearls + [strip.ahead()])
+pub view Board(picture: Picture) {
+  live frame = picture.frame()
 
   <Zoomable label="Board" fills={true}>
     <svg
       id="board"
       viewBox="{-view_side / 2} {-view_side / 2} {view_side} {view_side}"
       role="img"
-      aria-label={description}
+      aria-label={picture.description()}
     >
       <Paints/>
       <g class="camera" style.scale="{F64(view_side) / F64(@frame.side)}">
         <g class="camera" style.translate="{-@frame.x}px {-@frame.y}px">
           <Grid frame={@frame}/>
-          <Scene strip={strip} pearls={pearls}/>
+          <Scene picture={picture}/>
         </g>
       </g>
     </svg>
@@ -50,26 +52,47 @@ view Paints() {
 // The grid has no edge, so this reaches well past the frame, to fill a board of any shape.
 view Grid(frame: Frame) {
   reach = 3 * frame.side
-  <rect x={frame.x - reach} y={frame.y - reach} width={2 * reach} height={2 * reach} fill="url(#grid)"/>
+
+  <rect
+    x={frame.x - reach}
+    y={frame.y - reach}
+    width={2 * reach}
+    height={2 * reach}
+    fill="url(#grid)"
+  />
 }
 
-view Scene(strip: Strip, pearls: [Corner]) {
-  <Body strip={strip}/>
-  for i, fold in strip.folds key i {
-    <Letter fold={fold} is_covered={pearls.has(fold.at)}/>
-  }
+view Scene(picture: Picture) {
+  strip = picture.strip
+
+  <Body strip={strip} played={picture.played}/>
   <Head strip={strip}/>
+  if picture.offending_letter is none { <Fork strip={strip}/> }
+  <Letters picture={picture}/>
   for i, fold in strip.folds key i {
     if fold.is_scale { <Scale fold={fold}/> }
   }
-  for i, pearl in pearls key i {
-    <Pearl at={pearl} letter={strip.letter_at(pearl)}/>
+  for i, pearl in picture.pearls key i {
+    <Pearl at={pearl} letter={strip.letter_at(pearl)} is_gathered={picture.is_gathered(pearl)}/>
   }
+  if picture.offending_letter is some(letter) { <Clash strip={strip} letter={letter}/> }
 }
 
-view Letter(fold: Fold, is_covered: Bool) {
-  (x, y) = inside_of(fold)
-  <text class="letter" class.covered={is_covered} transform={placed(fold.at)} x={x} y={y}>"{Char(fold.letter)}"</text>
+view Letters(picture: Picture) {
+  for i, fold in picture.strip.folds key i {
+    (x, y) = inside_of(fold)
+    <text
+      class="letter"
+      class.draft={i >= picture.played}
+      class.on-plain-paper={picture.is_on_plain_paper(i)}
+      class.covered={picture.pearls.has(fold.at)}
+      transform={placed(fold.at)}
+      x={x}
+      y={y}
+    >
+      "{Char(fold.letter)}"
+    </text>
+  }
 }
 
 view Scale(fold: Fold) {
@@ -79,9 +102,9 @@ view Scale(fold: Fold) {
   </g>
 }
 
-// A pearl that's been gathered shows the letter that landed on it.
-view Pearl(at: Corner, letter: u8?) {
-  <g class="pearl" class.gathered={letter is not none} transform={placed(at)}>
+// A pearl shows the letter that has landed on it.
+view Pearl(at: Corner, letter: u8?, is_gathered: Bool) {
+  <g class="pearl" class.gathered={is_gathered} transform={placed(at)}>
     <circle class="glow" r="56" fill="url(#glow)"/>
     <circle class="orb" r="24" fill="url(#nacre)"/>
     if letter is some(landed) { <text>"{Char(landed)}"</text> }

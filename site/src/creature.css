@@ -3,7 +3,11 @@
   stroke: rgb(40 0 10 / 0.35);
   stroke-width: 1.5;
   stroke-linejoin: round;
+  transition: fill 0.5s;
+  animation: unroll 0.16s ease-out;
 }
+
+@keyframes unroll { from { scale: 0.3 1 } }
 
 .back .paper { fill: var(--paper-back) }
 .fins, .gold { fill: var(--gold) }
@@ -11,6 +15,11 @@
 .flipped { scale: 1 -1 }
 .light { fill: var(--paper-front) }
 .shade { fill: var(--paper-back) }
+
+.fins { transition: opacity 0.5s }
+.draft .fins, .draft .ribs { opacity: 0 }
+.draft .paper { fill: #fbeed3 }
+.draft.back .paper { fill: #e2cda6 }
 
 .ribs {
   fill: none;

@@ -4,19 +4,30 @@ import ./strip { Strip, first_heading, tail, turn_for }
 
 const neck_length = 45
 
-pub view Body(strip: Strip) {
+// The pieces past `played` are a draft's, and are drawn in plain paper.
+pub view Body(strip: Strip, played: Size) {
   <g transform={placed(tail, heading: first_heading)}><Tail/></g>
   for i, fold in strip.folds key i {
     // Paper turns over at each fold, so the pieces show its two sides in turn.
-    <g class="piece" class.back={i % 2 == 1} transform={placed(fold.from, heading: fold.arriving)}>
+    <g
+      class="piece"
+      class.draft={i >= played}
+      class.back={i % 2 == 1}
+      transform={placed(fold.from, heading: fold.arriving)}
+    >
       // The fins go on the outside of the last bend, where there's room for them.
-      <path class="fins" class.flipped={turn_before(strip, i) == :left} d="M24,-42 50,-25 28,-25ZM46,-41 72,-25 50,-25Z"/>
+      <path
+        class="fins"
+        class.flipped={turn_before(strip, i) == :left}
+        d="M24,-42 50,-25 28,-25ZM46,-41 72,-25 50,-25Z"
+      />
       <polygon class="paper" points={outline(turn_before(strip, i), turn_for(fold.letter))}/>
       <path class="ribs" d="M46,-12 54,0 46,12"/>
     </g>
   }
   <g
     class="neck"
+    class.draft={strip.folds.size > played}
     class.back={strip.folds.size % 2 == 1}
     transform={placed(strip.head(), heading: strip.heading())}
   >
@@ -36,6 +47,7 @@ view Tail() {
 
 pub view Head(strip: Strip) {
   corner = strip.head()
+
   <g
     class="head"
     style.translate="{corner.x * square}px {corner.y * square}px"

@@ -34,6 +34,14 @@ pub fn Dragon.try_out(self, word: Str) -> Trial {
   Trial { strip, refusal: if is_listed(word) { none } else { :unlisted } }
 }
 
+// The first test saves copying the strip, when a search of the list starts at an occupied corner.
+pub fn Dragon.accepts(self, word: Str) -> Bool {
+  claim if @try_out(word) returns trial { result == (trial.refusal is none) }
+
+  if word.bytes.first() is some(letter) and not @strip.has_room_for(letter) { return false }
+  @try_out(word).refusal is none
+}
+
 // Adds the whole word, or else none of it.
 pub fn Dragon.add(edit self, word: Str) -> Refusal? {
   claim result == (old self).try_out(word).refusal

@@ -1,9 +1,40 @@
-// The game that's being played.
+// The game that's being played, and the word that's being typed.
+import ./advice { advise }
 import ./dragon { Dragon }
+import ./picture { Picture }
 import ./setter { set_puzzle }
+
+const longest_draft = 20
 
 pub var dragon = Dragon()
 pub live puzzle = set_puzzle(:drake, 1)
 
-// Returns false if the word is refused.
-pub fn play(word: Str) -> Bool { @dragon.add(word) is none }
+// The draft has only the letters a to z.
+pub var draft = ""
+pub var was_refused = false
+
+pub live trial = @dragon.try_out(@draft)
+pub live picture = Picture(@dragon, @draft, @puzzle.pearls)
+pub live remark = advise(@dragon, @puzzle.pearls, @draft, @was_refused)
+
+// A space plays the word before it, so a whole phrase can be typed or pasted. The first word
+// that's refused stays in the field, and whatever follows it is dropped.
+pub fn type_in(text: Str) {
+  for i, part in text.lower_ascii().split(' ').list() {
+    if i > 0 {
+      enter()
+      if @was_refused { return }
+    }
+
+    @draft = letters_of(part).first_bytes(longest_draft)
+    @was_refused = false
+  }
+}
+
+fn letters_of(text: Str) -> Text { text.bytes.filter(it => it is 'a'..='z').utf8_lossy() }
+
+pub fn enter() {
+  if @draft.is_empty() { return }
+  @was_refused = @dragon.add(@draft) is not none
+  if not @was_refused { @draft = "" }
+}

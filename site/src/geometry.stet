@@ -42,7 +42,7 @@ pub fn turn_before(strip: Strip, index: Size) -> Turn? {
 
 // The crease runs through the corner itself, so a letter is written just inside the bend.
 pub fn inside_of(fold: Fold) -> (Int, Int) {
-  inset = 11
+  inset = 13
   (inset * (fold.leaving.dx - fold.arriving.dx), inset * (fold.leaving.dy - fold.arriving.dy))
 }
 

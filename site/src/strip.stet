@@ -108,6 +108,13 @@ proof fn next_edge_is_new(strip: Strip, j: Int) {
   }
 }
 
+pub fn Strip.has_room_for(self, letter: u8) -> Bool {
+  claim result == not would_collide(self, letter)
+
+  at = @ahead()
+  at != tail and (@letter_at(at) else letter) == letter
+}
+
 // Adds a letter, or returns false if it would collide.
 pub fn Strip.push(edit self, letter: u8) -> Bool {
   claim result == not would_collide(old self, letter)
@@ -118,9 +125,8 @@ pub fn Strip.push(edit self, letter: u8) -> Bool {
 
   claim @folds[..old @folds.size] == old @folds
 
+  if not @has_room_for(letter) { return false }
   at = @ahead()
-  held = @letter_at(at)
-  if at == tail or (held is some(other) and other != letter) { return false }
 
   prove every j in 0..@folds.size { not runs_between(@folds[j], @head(), at) } by {
     next_edge_is_new(self, j)
@@ -128,7 +134,15 @@ pub fn Strip.push(edit self, letter: u8) -> Bool {
 
   arriving = @heading()
   leaving = arriving.turned(turn_for(letter))
-  @folds.push(Fold { letter, from: @head(), at, arriving, leaving, is_scale: held is not none })
+  @folds.push(Fold {
+    letter,
+    from: @head(),
+    at,
+    arriving,
+    leaving,
+    is_scale: @letter_at(at) is not none,
+  })
+
   true
 }
 
@@ -139,6 +153,7 @@ pub fn Strip.spell(edit self, letters: [u8]) -> Size? {
   claim @folds[..start] == old @folds
   claim every i in start..@folds.size { @folds[i].letter == letters[i - start] }
   claim if result is some(i) { i < letters.size and would_collide(self, letters[i]) }
+  claim if letters.size > 0 and would_collide(old self, letters[0]) { result is not none }
 
   for i, letter in letters {
     if not @push(letter) { return i }

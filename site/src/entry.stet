@@ -1,0 +1,58 @@
+// The field where a word is typed, and what's said about it.
+import icons { Icon }
+import ./advice { capital }
+import ./game
+import ./strip { turn_for }
+
+pub view Entry() {
+  <form class="entry" on.submit={game.enter()}>
+    <div class="field" class.refused={game.was_refused}>
+      <input
+        id="word"
+        aria-label="Your word"
+        aria-describedby="advice"
+        placeholder="Type a word"
+        autocomplete="off"
+        autocapitalize="none"
+        spellcheck="false"
+        enterkeyhint="go"
+        autofocus
+        value={game.draft}
+        on.input={game.type_in(value)}
+        on.keydown.escape={game.type_in("")}
+      />
+      <button class="primary">"Fold"</button>
+    </div>
+    if game.draft.is_empty() { <Legend/> } else { <Tiles/> }
+    <p id="advice" role="status" class="tone-{game.remark.tone.name}">{game.remark.text}</p>
+  </form>
+}
+
+view Legend() {
+  <p class="legend">
+    <span class="vowel"><Icon name={icons.corner_up_left}/>"A E I O U fold left"</span>
+    <span class="consonant">"The rest fold right"<Icon name={icons.corner_up_right}/></span>
+  </p>
+}
+
+// The draft's letters, each with the way that it folds. The advice says the same in words.
+view Tiles() {
+  live folds = game.trial.strip.folds[game.dragon.strip.folds.size..].list()
+
+  <ol class="tiles" aria-hidden="true">
+    for i, letter in game.draft.bytes key i {
+      fold = @folds.get(i)
+      turns_left = turn_for(letter) == :left
+      <li
+        class={if turns_left { "vowel" } else { "consonant" }}
+        class.on-pearl={fold is some(it) and not it.is_scale and game.puzzle.pearls.has(it.at)}
+        class.on-scale={fold?.is_scale == true}
+        class.offending={i == @folds.size}
+        class.unreached={i > @folds.size}
+      >
+        <b>{capital(letter)}</b>
+        <Icon name={if turns_left { icons.corner_up_left } else { icons.corner_up_right }}/>
+      </li>
+    }
+  </ol>
+}

@@ -1,0 +1,77 @@
+import test_tabs { css, open_tab }
+import ./helpers { advice, letters, play, played_letters }
+
+with test_tabs
+
+test "a draft is drawn as it's typed, and joins the dragon at Enter" {
+  tab = open_tab("/")
+  tab.type("Your word", "paper")
+  expect letters(tab, "#board .letter.draft") == "paper" and played_letters(tab) == ""
+  expect letters(tab, ".tiles .vowel") == "ae"
+  tab.press("enter")
+  expect letters(tab, "#board .letter.draft") == "" and played_letters(tab) == "paper"
+  expect tab.value("Your word") == ""
+
+  // A second Enter has nothing to play.
+  tab.press("enter")
+  expect played_letters(tab) == "paper"
+}
+
+test "each letter is drawn on the corner that it reaches" {
+  tab = open_tab("/")
+  play(tab, "dragon")
+  places = ["100 0", "100 100", "0 100", "0 200", "-100 200", "-100 300"]
+  for i, letter in "dragon".chars.list() {
+    drawn = tab.attribute(css("#board .letter", text: "{letter}"), "transform")
+    expect drawn == "translate({places[i]}) rotate(0)"
+  }
+
+  expect tab.attribute(css("#board .neck"), "transform") == "translate(-100 300) rotate(180)"
+  expect tab.attribute(css("#board .fork"), "transform") == "translate(-200 300) rotate(0)"
+
+  // The head faces west, so its left is the south.
+  expect tab.attribute(css(".fork .vowel path"), "transform") == "matrix(0 1 -1 0 0 0)"
+}
+
+test "a word that collides is refused whole, with the offending letter marked" {
+  tab = open_tab("/")
+  play(tab, "paper flame")
+  expect played_letters(tab) == "paper" and tab.value("Your word") == "flame"
+  expect letters(tab, ".tiles .offending") == "a" and letters(tab, ".tiles .unreached") == "me"
+  expect letters(tab, "#board .clash") == "a"
+  expect tab.attribute(css("#board .clash"), "transform") == "translate(200 200) rotate(0)"
+  expect advice(tab) == "Refused. The A would land on a corner that holds E."
+
+  tab.type("Your word", "fleet")
+  expect tab.count(css(".offending, #board .clash")) == 0
+  expect letters(tab, ".tiles .on-scale") == "e"
+  tab.click("Fold")
+  expect played_letters(tab) == "paperfleet" and letters(tab, "#board .scale") == "e"
+}
+
+test "a word that isn't listed is refused, and Escape clears it" {
+  tab = open_tab("/")
+  play(tab, "baba")
+  expect played_letters(tab) == "" and advice(tab) == "Refused. BABA isn't in the word list."
+  tab.press("escape")
+  expect tab.value("Your word") == "" and advice(tab) == "Type a word, and watch where it folds."
+}
+
+test "capitals are accepted, and other characters are dropped" {
+  tab = open_tab("/")
+  tab.type("Your word", "Pa-p3ér!")
+  expect tab.value("Your word") == "papr"
+}
+
+test "spaces play a phrase, up to its first refused word" {
+  tab = open_tab("/")
+  tab.paste("Your word", " paper  tiger flame cat")
+  expect played_letters(tab) == "papertiger" and tab.value("Your word") == "flame"
+}
+
+test "a letter that's typed elsewhere on the page goes to the field" {
+  tab = open_tab("/")
+  tab.focus("Fold")
+  tab.press("p")
+  expect tab.is_focused("Your word") and tab.value("Your word") == "p"
+}

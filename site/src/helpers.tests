@@ -1,0 +1,17 @@
+import test_tabs { BrowserTab, css }
+
+pub fn play(tab: BrowserTab, words: Str) {
+  for word in words.words() {
+    tab.type("Your word", word)
+    tab.press("enter")
+  }
+}
+
+// The text of every element that the selector matches, run together in small letters.
+pub fn letters(tab: BrowserTab, selector: Str) -> Text {
+  tab.texts(css(selector)).join("").lower_ascii()
+}
+
+pub fn played_letters(tab: BrowserTab) -> Text { letters(tab, "#board .letter:not(.draft)") }
+
+pub fn advice(tab: BrowserTab) -> Text { tab.texts(css("#advice")).join("") }

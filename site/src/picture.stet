@@ -1,0 +1,63 @@
+// All that the board shows.
+import ./dragon { Dragon }
+import ./geometry { Frame }
+import ./grid { Corner }
+import ./strip { Strip }
+
+pub data Picture {
+  strip: Strip,
+  // The strip's letters past this many are the draft's, and haven't been played.
+  played: Size,
+  offending_letter: u8? = none,
+  pearls: List<Corner> = [],
+}
+
+pub fn Picture.new(dragon: Dragon, draft: Str, pearls: [Corner]) -> Picture {
+  trial = dragon.try_out(draft)
+  Picture {
+    strip: trial.strip,
+    played: dragon.strip.folds.size,
+    offending_letter: if trial.refusal is some(:collides(at)) { draft[at] } else { none },
+    pearls,
+  }
+}
+
+pub fn Picture.frame(self) -> Frame { Frame.around(@strip.corners() + @pearls + [@strip.ahead()]) }
+
+// A letter is written on the piece after its own, so a draft's paper is under the last one played.
+pub fn Picture.is_on_plain_paper(self, index: Size) -> Bool {
+  @strip.folds.size > @played and index + 1 >= @played
+}
+
+pub fn Picture.is_gathered(self, pearl: Corner) -> Bool {
+  @strip.folds[..@played].any(fold => fold.at == pearl)
+}
+
+// For someone who can't see the board, this says where the pearls lie from the head.
+pub fn Picture.description(self) -> Text {
+  head = @strip.head()
+  places =
+    @pearls.filter(pearl => @strip.letter_at(pearl) is none).map(pearl => offset(head, pearl))
+  pearls = if places.is_empty() { "" } else { " Pearls lie {places.join("; ")}." }
+  "A dragon of {@strip.folds.size.with_noun("letter", "letters")}, facing {@strip.heading().name}.{pearls}"
+}
+
+fn offset(from: Corner, to: Corner) -> Text {
+  (east, south) = (to.x - from.x, to.y - from.y)
+  var parts = List<Text>()
+  if east != 0 {
+    parts.push(if east > 0 { "{east} east" } else { "{-east} west" })
+  }
+
+  if south != 0 {
+    parts.push(if south > 0 { "{south} south" } else { "{-south} north" })
+  }
+
+  parts.join(" and ")
+}
+
+test "the description gives the pearls that are left, from the head" {
+  pearls: List<Corner> = [Corner { x: 1, y: 1 }, Corner { x: 5, y: 1 }, Corner { x: 0, y: -2 }]
+  expect Picture(Dragon(), "cat", pearls).description()
+    == "A dragon of 3 letters, facing south. Pearls lie 3 east; 2 west and 3 north."
+}
