@@ -56,6 +56,16 @@ main {
   color-scheme: dark;
 }
 
+.desk {
+  display: flex;
+  flex-direction: column;
+  gap: 0.9rem;
+  /* The padding leaves room for focus rings, which the scrolling would cut off. */
+  margin: -4px;
+  padding: 4px;
+  overflow-y: auto;
+}
+
 @media (prefers-reduced-motion: reduce) {
   *, ::before, ::after {
     animation: none !important;

@@ -75,3 +75,8 @@ fn before_typing(dragon: Dragon) -> Advice {
 }
 
 fn is_boxed_in(dragon: Dragon) -> Bool { not all_words.any(word => dragon.accepts(word)) }
+
+pub fn against_par(words: Int, par: Int) -> Text {
+  if words == par { return "right on par" }
+  if words < par { "{par - words} under par" } else { "{words - par} over par" }
+}

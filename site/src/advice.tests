@@ -30,3 +30,6 @@ test "an occupied corner ahead says how the next word has to start" {
 test "a head that faces the tail is boxed in" {
   expect said(["dry"], "") == "No word fits from here. Undo to back out."
 }
+
+expect [3, 5, 6].map(words => against_par(words, 5))
+  == ["2 under par", "right on par", "1 over par"]

@@ -1,6 +1,8 @@
+import widgets/dialog
 import ./board { Board }
 import ./entry { Entry }
 import ./game
+import ./score { Result, Score, Story }
 
 view Page() {
   <div class="game" on.keydown={steer_to_field(event)}>
@@ -12,9 +14,12 @@ view Page() {
         <Board picture={game.picture}/>
       </div>
       <div class="desk">
-        <Entry/>
+        <Score/>
+        if game.is_solved { <Result/> } else { <Entry/> }
+        <Story/>
       </div>
     </main>
+    <dialog.ConfirmDialog/>
   </div>
 }
 

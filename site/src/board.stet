@@ -65,9 +65,9 @@ view Grid(frame: Frame) {
 view Scene(picture: Picture) {
   strip = picture.strip
 
-  <Body strip={strip} played={picture.played}/>
+  <Body strip={strip} played={picture.played} is_dancing={picture.is_finished}/>
   <Head strip={strip}/>
-  if picture.offending_letter is none { <Fork strip={strip}/> }
+  if picture.offending_letter is none and not picture.is_finished { <Fork strip={strip}/> }
   <Letters picture={picture}/>
   for i, fold in strip.folds key i {
     if fold.is_scale { <Scale fold={fold}/> }

@@ -1,5 +1,6 @@
 .paper {
-  fill: var(--paper-front);
+  --side: var(--paper-front);
+  fill: var(--side);
   stroke: rgb(40 0 10 / 0.35);
   stroke-width: 1.5;
   stroke-linejoin: round;
@@ -9,7 +10,7 @@
 
 @keyframes unroll { from { scale: 0.3 1 } }
 
-.back .paper { fill: var(--paper-back) }
+.back .paper { --side: var(--paper-back) }
 .fins, .gold { fill: var(--gold) }
 .back .fins, .dark-gold, .shaded-half .gold { fill: var(--dark-gold) }
 .flipped { scale: 1 -1 }
@@ -18,8 +19,8 @@
 
 .fins { transition: opacity 0.5s }
 .draft .fins, .draft .ribs { opacity: 0 }
-.draft .paper { fill: #fbeed3 }
-.draft.back .paper { fill: #e2cda6 }
+.draft .paper { --side: #fbeed3 }
+.draft.back .paper { --side: #e2cda6 }
 
 .ribs {
   fill: none;
@@ -46,4 +47,15 @@
   stroke: var(--gold);
   stroke-width: 2.5;
   stroke-linecap: round;
+}
+
+/* When the last pearl is gathered, a wave of gold runs from the tail to the head. */
+.dancing .paper {
+  animation: gild 3.2s ease-out infinite;
+  animation-delay: inherit;
+}
+
+@keyframes gild {
+  7% { fill: var(--gold) }
+  28% { fill: var(--side) }
 }

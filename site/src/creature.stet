@@ -5,7 +5,7 @@ import ./strip { Strip, first_heading, tail, turn_for }
 const neck_length = 45
 
 // The pieces past `played` are a draft's, and are drawn in plain paper.
-pub view Body(strip: Strip, played: Size) {
+pub view Body(strip: Strip, played: Size, is_dancing: Bool) {
   <g transform={placed(tail, heading: first_heading)}><Tail/></g>
   for i, fold in strip.folds key i {
     // Paper turns over at each fold, so the pieces show its two sides in turn.
@@ -13,6 +13,8 @@ pub view Body(strip: Strip, played: Size) {
       class="piece"
       class.draft={i >= played}
       class.back={i % 2 == 1}
+      class.dancing={is_dancing}
+      style.animation-delay="{i * 45}ms"
       transform={placed(fold.from, heading: fold.arriving)}
     >
       // The fins go on the outside of the last bend, where there's room for them.

@@ -15,3 +15,6 @@ pub fn letters(tab: BrowserTab, selector: Str) -> Text {
 pub fn played_letters(tab: BrowserTab) -> Text { letters(tab, "#board .letter:not(.draft)") }
 
 pub fn advice(tab: BrowserTab) -> Text { tab.texts(css("#advice")).join("") }
+
+// The figures, as in ["2 of 7", "1 par 5", "0"] for the pearls, the words and the scales.
+pub fn score(tab: BrowserTab) -> List<Text> { tab.texts(css(".score dd")) }

@@ -10,6 +10,7 @@ pub data Picture {
   played: Size,
   offending_letter: u8? = none,
   pearls: List<Corner> = [],
+  is_finished: Bool = false,
 }
 
 pub fn Picture.new(dragon: Dragon, draft: Str, pearls: [Corner]) -> Picture {

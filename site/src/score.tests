@@ -1,0 +1,60 @@
+import test_tabs { css, open_tab }
+import ./helpers { advice, play, played_letters, score }
+
+with test_tabs
+
+const route = "verb equip kiosk notice justify"
+
+test "the figures count what's been played, and leave out the draft" {
+  tab = open_tab("/")
+  expect score(tab) == ["0 of 7", "0 par 5", "0"]
+  play(tab, "paper")
+  tab.type("Your word", "fleet")
+  expect score(tab) == ["1 of 7", "1 par 5", "0"]
+  tab.press("enter")
+  tab.type("Your word", "orange")
+  expect score(tab) == ["1 of 7", "2 par 5", "1"]
+  expect tab.count(css("#board .pearl")) == 7 and tab.count(css("#board .gathered")) == 1
+  expect tab.texts(css(".story li")) == ["paper", "fleet"]
+}
+
+test "gathering the last pearl ends the puzzle, and Undo opens it again" {
+  tab = open_tab("/")
+  tab.paste("Your word", "{route} cat dog")
+
+  // The O of "notice" lands on the O of "kiosk".
+  expect score(tab) == ["7 of 7", "5 par 5", "1"]
+  expect tab.is_visible("You took 5 words, which is right on par.")
+  expect tab.count(css("#word, #board .draft")) == 0
+
+  tab.click("Undo")
+  expect not tab.is_visible("Every pearl!") and tab.is_visible("Your word")
+  expect played_letters(tab) == "verbequipkiosknotice"
+}
+
+test "Undo gives back a word's pearls and scales, and clears a refused draft" {
+  tab = open_tab("/")
+  expect tab.is_disabled("Undo")
+  play(tab, "paper fleet baba")
+  tab.click("Undo")
+  expect score(tab) == ["1 of 7", "1 par 5", "0"] and tab.value("Your word") == ""
+  tab.click("Undo")
+  expect score(tab) == ["0 of 7", "0 par 5", "0"] and tab.is_disabled("Undo")
+}
+
+test "a dragon that's boxed in is told so" {
+  tab = open_tab("/")
+  play(tab, "dry")
+  expect advice(tab) == "No word fits from here. Undo to back out."
+}
+
+test "starting over asks first" {
+  tab = open_tab("/")
+  play(tab, "paper tiger")
+  tab.click("Start over")
+  tab.click("Cancel")
+  expect played_letters(tab) == "papertiger"
+  tab.click("Start over")
+  tab.click("Unfold it")
+  expect played_letters(tab) == ""
+}
