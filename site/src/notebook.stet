@@ -1,0 +1,55 @@
+// What's kept in the browser between visits.
+import json { Json }
+import ./setter { Level }
+import ./sheet { Sheet, first_sheet, last_number }
+
+// Only the words are saved. The dragon is grown from them again, so it always keeps the rules.
+pub data Progress { words: List<Text> = [], fewest_words: Int? = none }
+Progress is Json
+
+pub data Notebook { sheets: Map<Text, Progress> = Map(), last_played: Text = "" }
+Notebook is Json
+
+pub fn Notebook.progress(self, sheet: Sheet) -> Progress {
+  @sheets.get(sheet.key()) else Progress {}
+}
+
+// The fewest words that the sheet was ever solved in.
+pub fn Notebook.best(self, sheet: Sheet) -> Int? { @progress(sheet).fewest_words }
+
+pub fn Notebook.write(edit self, sheet: Sheet, words: [Text], is_solved: Bool) {
+  spec before = old @best(sheet)
+  claim @progress(sheet).words == words
+
+  // A best result is never lost or made worse, and only a solved puzzle sets one.
+  claim if before is some(best) { @best(sheet) is some(now) and now <= best }
+  claim @best(sheet)
+    == if is_solved { some(min(before else words.size, words.size)) } else { before }
+  claim every key, progress in old @sheets { key == sheet.key() or @sheets.get(key) == progress }
+
+  best = @best(sheet)
+  fewest_words = if is_solved { some(min(best else words.size, words.size)) } else { best }
+  @sheets[sheet.key()] = Progress { words, fewest_words }
+  @last_played = sheet.key()
+}
+
+pub fn Notebook.last_sheet(self) -> Sheet { Sheet.from_key(@last_played) else first_sheet }
+
+pub fn Notebook.first_unsolved(self, level: Level) -> Sheet {
+  for number in 1..last_number {
+    sheet = Sheet.numbered(level, number)
+    if @best(sheet) is none { return sheet }
+  }
+
+  :numbered(level, last_number)
+}
+
+test "the first unsolved puzzle skips those that were ever solved, in that level alone" {
+  var notebook = Notebook {}
+  notebook.write(:numbered(:drake, 1), ["a"], true)
+  notebook.write(:numbered(:drake, 1), [], false)
+  notebook.write(:numbered(:drake, 2), ["a"], false)
+  notebook.write(:numbered(:drake, 3), ["a"], true)
+  expect notebook.first_unsolved(:drake) == Sheet.numbered(:drake, 2)
+  expect notebook.first_unsolved(:elder) == Sheet.numbered(:elder, 1)
+}

@@ -1,0 +1,53 @@
+// A sheet is one board to play on. Its name goes in the address, and is the key to its saved words.
+import time
+import ./puzzle { Puzzle }
+import ./setter { Level, set_puzzle }
+
+pub const last_number = 9999
+pub type Number = Int where 1 <= it <= last_number
+
+pub type Sheet = numbered(level: Level, number: Number) | daily(time.Date) | doodle
+
+pub const first_sheet = Sheet.numbered(:hatchling, 1)
+
+pub fn Sheet.key(self) -> Text {
+  match self {
+    :numbered(level, number) => "{level.name}-{number}"
+    :daily(date) => "daily-{date}"
+    :doodle => "doodle"
+  }
+}
+
+pub fn Sheet.from_key(key: Str) -> Sheet? {
+  match key.cut('-') {
+    ("doodle", none) => :doodle
+    ("daily", some(date)) => :daily(try time.Date.parse(date))
+    (level, some(number)) =>
+      :numbered(try Level.from_name(level), try Number.of(try number.to_int()))
+    else => none
+  }
+}
+
+pub fn Sheet.title(self) -> Text {
+  match self {
+    :numbered(level, number) => "{level.title} {number}"
+    :daily(date) => "Daily {date}"
+    :doodle => "Doodle"
+  }
+}
+
+// A doodle has no pearls. A day's seed is its date as a number, which is past every puzzle's
+// number.
+pub fn Sheet.puzzle(self) -> Puzzle? {
+  match self {
+    :numbered(level, number) => set_puzzle(level, number)
+    :daily(date) => set_puzzle(:drake, Int(date.year) * 10_000 + Int(date.month) * 100 + date.day)
+    :doodle => none
+  }
+}
+
+// The puzzle that's `step` further along in the same level, if there is one.
+pub fn Sheet.neighbor(self, step: Int) -> Sheet? {
+  :numbered(level, number) = self else return none
+  :numbered(level, try Number.of(number + step))
+}

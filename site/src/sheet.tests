@@ -1,0 +1,43 @@
+test "a numbered sheet is found again by its key" (level: Level, number: Number) {
+  sheet = Sheet.numbered(level, number)
+  expect Sheet.from_key(sheet.key()) == sheet
+}
+
+test "the other sheets are too" {
+  key = each("doodle", "daily-2027-01-08", "daily-9999-12-31")
+  expect Sheet.from_key(key)?.key() == key
+}
+
+test "other keys name no sheet" {
+  key = each(
+    "",
+    "drake",
+    "drake-0",
+    "drake--1",
+    "drake-10000",
+    "wyrm-1",
+    "daily-2027-02-30",
+    "doodle-1",
+  )
+  expect Sheet.from_key(key) is none
+}
+
+fn route_of(key: Str) -> List<Text>? { Sheet.from_key(key)?.puzzle()?.route.words }
+
+// Saved games and shared links rely on this. A change to the stems in words/, or to the setter,
+// gives every key a different puzzle.
+test "a key keeps its puzzle" {
+  expect route_of("hatchling-1")?.join(" ") == "dreamer find unite"
+  expect route_of("drake-1")?.join(" ") == "verb equip kiosk notice justify"
+}
+
+test "each day has a puzzle of its own" {
+  days = ["daily-2027-01-08", "daily-2027-01-09", "daily-2027-02-08", "daily-2028-01-08"]
+  expect Set.of(days.filter_map(route_of)).size == 4
+}
+
+test "the numbers have two ends" {
+  expect first_sheet.neighbor(-1) is none
+    and first_sheet.neighbor(1) == Sheet.numbered(:hatchling, 2)
+  expect Sheet.numbered(:elder, last_number).neighbor(1) is none
+}
