@@ -36,16 +36,26 @@ body { background: var(--desk) }
   padding: 0.75rem 1.25rem 1.25rem;
 }
 
+.game > header {
+  display: flex;
+  flex-wrap: wrap;
+  align-items: center;
+  gap: 0 2rem;
+}
+
 h1 {
   font-size: 1.65rem;
   white-space: nowrap;
 }
 
-main {
+.table {
   display: grid;
   grid-template-columns: minmax(0, 1fr) 24rem;
   grid-template-rows: minmax(0, 1fr);
   gap: 1.25rem;
+  height: 100%;
+  margin: 0;
+  padding: 0;
 }
 
 .night {

@@ -1,25 +1,38 @@
 import widgets/dialog
+import widgets/tabs
 import ./board { Board }
+import ./chooser { Kinds, SheetTitle }
 import ./entry { Entry }
 import ./game
+import ./saves
 import ./score { Result, Score, Story }
 
 view Page() {
   <div class="game" on.keydown={steer_to_field(event)}>
     <header>
       <h1>"The Paper Dragon"</h1>
+      <Kinds/>
     </header>
     <main>
-      <div class="night">
-        <Board picture={game.picture}/>
-      </div>
-      <div class="desk">
-        <Score/>
-        if game.is_solved { <Result/> } else { <Entry/> }
-        <Story/>
-      </div>
+      <tabs.Panel id="kinds" class="table">
+        <div class="night"><Board key={saves.sheet.key()} picture={game.picture}/></div>
+        <Desk/>
+      </tabs.Panel>
     </main>
     <dialog.ConfirmDialog/>
+  </div>
+}
+
+view Desk() {
+  <div class="desk">
+    <SheetTitle/>
+    <Score/>
+    if game.is_solved and game.puzzle is some(puzzle) {
+      <Result puzzle={puzzle}/>
+    } else {
+      <Entry/>
+    }
+    <Story/>
   </div>
 }
 

@@ -45,7 +45,7 @@ view Tiles() {
       turns_left = turn_for(letter) == :left
       <li
         class={if turns_left { "vowel" } else { "consonant" }}
-        class.on-pearl={fold is some(it) and not it.is_scale and game.puzzle.pearls.has(it.at)}
+        class.on-pearl={fold is some(it) and not it.is_scale and game.pearls.has(it.at)}
         class.on-scale={fold?.is_scale == true}
         class.offending={i == @folds.size}
         class.unreached={i > @folds.size}

@@ -4,7 +4,7 @@ import ./helpers { advice, letters, play, played_letters }
 with test_tabs
 
 test "a draft is drawn as it's typed, and joins the dragon at Enter" {
-  tab = open_tab("/")
+  tab = open_tab("/?sheet=drake-1")
   tab.type("Your word", "paper")
   expect letters(tab, "#board .letter.draft") == "paper" and played_letters(tab) == ""
   expect letters(tab, ".tiles .vowel") == "ae"
@@ -18,7 +18,7 @@ test "a draft is drawn as it's typed, and joins the dragon at Enter" {
 }
 
 test "each letter is drawn on the corner that it reaches" {
-  tab = open_tab("/")
+  tab = open_tab("/?sheet=drake-1")
   play(tab, "dragon")
   places = ["100 0", "100 100", "0 100", "0 200", "-100 200", "-100 300"]
   for i, letter in "dragon".chars.list() {
@@ -34,7 +34,7 @@ test "each letter is drawn on the corner that it reaches" {
 }
 
 test "a word that collides is refused whole, with the offending letter marked" {
-  tab = open_tab("/")
+  tab = open_tab("/?sheet=drake-1")
   play(tab, "paper flame")
   expect played_letters(tab) == "paper" and tab.value("Your word") == "flame"
   expect letters(tab, ".tiles .offending") == "a" and letters(tab, ".tiles .unreached") == "me"
@@ -50,7 +50,7 @@ test "a word that collides is refused whole, with the offending letter marked" {
 }
 
 test "a word that isn't listed is refused, and Escape clears it" {
-  tab = open_tab("/")
+  tab = open_tab("/?sheet=drake-1")
   play(tab, "baba")
   expect played_letters(tab) == "" and advice(tab) == "Refused. BABA isn't in the word list."
   tab.press("escape")
@@ -58,19 +58,19 @@ test "a word that isn't listed is refused, and Escape clears it" {
 }
 
 test "capitals are accepted, and other characters are dropped" {
-  tab = open_tab("/")
+  tab = open_tab("/?sheet=drake-1")
   tab.type("Your word", "Pa-p3ér!")
   expect tab.value("Your word") == "papr"
 }
 
 test "spaces play a phrase, up to its first refused word" {
-  tab = open_tab("/")
+  tab = open_tab("/?sheet=drake-1")
   tab.paste("Your word", " paper  tiger flame cat")
   expect played_letters(tab) == "papertiger" and tab.value("Your word") == "flame"
 }
 
 test "a letter that's typed elsewhere on the page goes to the field" {
-  tab = open_tab("/")
+  tab = open_tab("/?sheet=drake-1")
   tab.focus("Fold")
   tab.press("p")
   expect tab.is_focused("Your word") and tab.value("Your word") == "p"

@@ -1,25 +1,34 @@
-// The game that's being played, and the word that's being typed.
+// The game on the open sheet, and the word that's being typed.
 import widgets/dialog
 import ./advice { advise }
 import ./dragon { Dragon }
+import ./grid { Corner }
 import ./picture { Picture }
-import ./setter { set_puzzle }
+import ./saves
 
 const longest_draft = 20
 
-pub var dragon = Dragon()
-pub live puzzle = set_puzzle(:drake, 1)
-
-pub live pearls_gathered = @puzzle.pearls.size - @puzzle.pearls_left(@dragon.strip).size
-pub live is_solved = @puzzle.is_solved_by(@dragon.strip)
+pub live puzzle = saves.sheet.puzzle()
+pub live pearls: List<Corner> = @puzzle?.pearls else []
+pub live dragon = Dragon.from_words(saves.notebook.progress(saves.sheet).words)
+pub live is_solved = solves_puzzle(@dragon)
 
 // The draft has only the letters a to z.
 pub var draft = ""
 pub var was_refused = false
 
 pub live trial = @dragon.try_out(@draft)
-pub live picture = Picture { ..Picture(@dragon, @draft, @puzzle.pearls), is_finished: @is_solved }
-pub live remark = advise(@dragon, @puzzle.pearls, @draft, @was_refused)
+pub live picture = Picture { ..Picture(@dragon, @draft, @pearls), is_finished: @is_solved }
+pub live remark = advise(@dragon, @pearls, @draft, @was_refused)
+
+// A draft is dropped when its sheet is left, or when another tab solves the puzzle.
+task drop_draft {
+  restart on saves.sheet, @is_solved
+
+  type_in("")
+}
+
+fn solves_puzzle(grown: Dragon) -> Bool { @puzzle?.is_solved_by(grown.strip) else false }
 
 // A space plays the word before it, so a whole phrase can be typed or pasted. The first word
 // that's refused stays in the field. Whatever follows that, or the last pearl, is dropped.
@@ -39,8 +48,11 @@ fn letters_of(text: Str) -> Text { text.bytes.filter(it => it is 'a'..='z').utf8
 
 pub fn enter() {
   if @draft.is_empty() { return }
-  @was_refused = @dragon.add(@draft) is not none
-  if not @was_refused { @draft = "" }
+  var longer = copy @dragon
+  @was_refused = longer.add(@draft) is not none
+  if @was_refused { return }
+  saves.save(longer.words, solves_puzzle(longer))
+  @draft = ""
 }
 
 pub fn undo() { keep_words(max(@dragon.words.size - 1, 0)) }
@@ -54,6 +66,6 @@ pub action start_over() {
 }
 
 fn keep_words(count: Size) {
-  @dragon = Dragon.from_words(@dragon.words[..count])
+  saves.save(@dragon.words[..count], false)
   type_in("")
 }

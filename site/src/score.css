@@ -47,6 +47,8 @@ dd small {
   font-size: 2rem;
 }
 
+.result .row { justify-content: center }
+
 @keyframes arrive { from { opacity: 0; scale: 0.92 } }
 
 .story {

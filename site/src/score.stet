@@ -2,32 +2,49 @@
 import icons { Icon }
 import ./advice { against_par }
 import ./game
+import ./puzzle { Puzzle }
+import ./saves
 
 pub view Score() {
+  strip = game.dragon.strip
+
   <dl class="score">
-    <div id="pearls">
-      <dt>"Pearls"</dt>
-      <dd>"{game.pearls_gathered}" <small>" of {game.puzzle.pearls.size}"</small></dd>
-    </div>
-    <div id="words">
-      <dt>"Words"</dt>
-      <dd>"{game.dragon.words.size}" <small>" par {game.puzzle.par()}"</small></dd>
-    </div>
-    <div id="scales">
-      <dt>"Scales"</dt>
-      <dd>"{game.dragon.strip.scales()}"</dd>
-    </div>
+    if game.puzzle is some(puzzle) {
+      gathered = puzzle.pearls.size - puzzle.pearls_left(strip).size
+      <Figure label="Pearls" count={gathered} note="of {puzzle.pearls.size}"/>
+      <Figure label="Words" count={game.dragon.words.size} note="par {puzzle.par()}"/>
+    } else {
+      <Figure label="Letters" count={strip.folds.size}/>
+      <Figure label="Words" count={game.dragon.words.size}/>
+    }
+    <Figure label="Scales" count={strip.scales()}/>
   </dl>
 }
 
-pub view Result() {
+view Figure(label: Str, count: Int, note: Str = "") {
+  <div>
+    <dt>{label}</dt>
+    <dd>
+      "{count}" if not note.is_empty() { <small>" {note}"</small> }
+    </dd>
+  </div>
+}
+
+pub view Result(puzzle: Puzzle) {
   words = game.dragon.words.size
 
   <section class="result" aria-label="Result" tabindex="-1" autofocus>
     <h2>"Every pearl!"</h2>
     <p>
-      "You took {words.with_noun("word", "words")}, which is {against_par(words, game.puzzle.par())}."
+      "You took {words.with_noun("word", "words")}, which is {against_par(words, puzzle.par())}."
     </p>
+    <div class="row">
+      if saves.sheet.neighbor(1) is some(next) {
+        <button class="primary" on.click={saves.open(next)}>
+          "Next puzzle"<Icon name={icons.arrow_right}/>
+        </button>
+      }
+    </div>
   </section>
 }
 

@@ -6,7 +6,7 @@ with test_tabs
 const route = "verb equip kiosk notice justify"
 
 test "the figures count what's been played, and leave out the draft" {
-  tab = open_tab("/")
+  tab = open_tab("/?sheet=drake-1")
   expect score(tab) == ["0 of 7", "0 par 5", "0"]
   play(tab, "paper")
   tab.type("Your word", "fleet")
@@ -19,7 +19,7 @@ test "the figures count what's been played, and leave out the draft" {
 }
 
 test "gathering the last pearl ends the puzzle, and Undo opens it again" {
-  tab = open_tab("/")
+  tab = open_tab("/?sheet=drake-1")
   tab.paste("Your word", "{route} cat dog")
 
   // The O of "notice" lands on the O of "kiosk".
@@ -33,7 +33,7 @@ test "gathering the last pearl ends the puzzle, and Undo opens it again" {
 }
 
 test "Undo gives back a word's pearls and scales, and clears a refused draft" {
-  tab = open_tab("/")
+  tab = open_tab("/?sheet=drake-1")
   expect tab.is_disabled("Undo")
   play(tab, "paper fleet baba")
   tab.click("Undo")
@@ -43,13 +43,13 @@ test "Undo gives back a word's pearls and scales, and clears a refused draft" {
 }
 
 test "a dragon that's boxed in is told so" {
-  tab = open_tab("/")
+  tab = open_tab("/?sheet=drake-1")
   play(tab, "dry")
   expect advice(tab) == "No word fits from here. Undo to back out."
 }
 
 test "starting over asks first" {
-  tab = open_tab("/")
+  tab = open_tab("/?sheet=drake-1")
   play(tab, "paper tiger")
   tab.click("Start over")
   tab.click("Cancel")

@@ -1,0 +1,16 @@
+.sheet-title {
+  display: flex;
+  align-items: center;
+  justify-content: space-between;
+}
+
+h2 { font-size: 1.3rem }
+
+h2 small {
+  margin-left: 0.3rem;
+  color: var(--vowel);
+  font: 600 0.85rem var(--font-sans);
+  letter-spacing: 0;
+}
+
+button:disabled { visibility: hidden }

@@ -1,0 +1,71 @@
+// The controls that choose a sheet.
+import icons { Icon }
+import locale
+import widgets/tabs
+import ./saves
+import ./setter { Level }
+import ./sheet { Sheet }
+
+type Kind = level(Level) | daily | doodle
+
+const kinds: List<Kind> = [:level(:hatchling), :level(:drake), :level(:elder), :daily, :doodle]
+
+fn kind_of(sheet: Sheet) -> Kind {
+  match sheet {
+    :numbered(level, _) => :level(level)
+    :daily(_) => :daily
+    :doodle => :doodle
+  }
+}
+
+fn choose(kind: Kind) {
+  saves.open(match kind {
+    :level(level) => saves.notebook.first_unsolved(level)
+    :daily => :daily(locale.local_date(Clock.now()) else return)
+    :doodle => :doodle
+  })
+}
+
+pub view Kinds() {
+  <tabs.Tabs
+    id="kinds"
+    aria-label="Puzzles"
+    items={kinds}
+    selected={kind_of(saves.sheet)}
+    on.select={choose(value)}
+  >
+    view label(kind) {
+      match kind {
+        :level(level) => "{level.title}"
+        :daily => "Daily"
+        :doodle => "Doodle"
+      }
+    }
+  </tabs.Tabs>
+}
+
+pub view SheetTitle() {
+  <div class="sheet-title">
+    <Step to={saves.sheet.neighbor(-1)} label="Previous sheet">
+      <Icon name={icons.chevron_left}/>
+    </Step>
+    <h2>
+      {saves.sheet.title()}
+      if saves.notebook.best(saves.sheet) is some(best) {
+        <small>" Best: {best.with_noun("word", "words")}"</small>
+      }
+    </h2>
+    <Step to={saves.sheet.neighbor(1)} label="Next sheet"><Icon name={icons.chevron_right}/></Step>
+  </div>
+}
+
+view Step(to: Sheet?, label: Str, children: view()) {
+  <button
+    class="ghost icon"
+    aria-label={label}
+    disabled={to is none}
+    on.click={saves.open(to else return)}
+  >
+    children()
+  </button>
+}

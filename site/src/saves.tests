@@ -1,0 +1,114 @@
+import test_tabs { css, open_blank_tab, open_tab, BrowserTab }
+import time
+import ./helpers { play, played_letters, score }
+
+with test_tabs
+
+fn title(tab: BrowserTab) -> Text { tab.texts(css(".sheet-title h2")).join("") }
+
+test "a first visit, or an address that names no sheet, opens the first puzzle" {
+  tab = open_tab(each("/", "/?sheet=wyrm-0"))
+  expect title(tab) == "Hatchling 1" and score(tab) == ["0 of 4", "0 par 3", "0"]
+}
+
+test "each sheet keeps its own words, and a draft doesn't follow" {
+  tab = open_tab("/")
+  play(tab, "paper baba")
+  tab.click("Elder")
+  expect title(tab) == "Elder 1" and score(tab) == ["0 of 12", "0 par 8", "0"]
+  expect tab.value("Your word") == ""
+  play(tab, "cat")
+  tab.back()
+  expect title(tab) == "Hatchling 1" and played_letters(tab) == "paper"
+  tab.click("Next sheet")
+  expect title(tab) == "Hatchling 2" and played_letters(tab) == ""
+  tab.click("Previous sheet")
+  expect played_letters(tab) == "paper"
+}
+
+test "a later visit resumes the sheet that was last played" {
+  tab = open_tab("/?sheet=elder-7")
+  play(tab, "paper tiger")
+  tab.close()
+  later = open_tab("/")
+  expect title(later) == "Elder 7" and played_letters(later) == "papertiger"
+}
+
+test "a best result outlasts Undo, and the level's tab moves on from it" {
+  tab = open_tab("/")
+  play(tab, "dreamer find unite")
+  tab.click("Undo")
+  tab.reload()
+  expect title(tab) == "Hatchling 1 Best: 3 words"
+  tab.click("Drake")
+  tab.click("Hatchling")
+  expect title(tab) == "Hatchling 2"
+}
+
+test "a solved puzzle leads to the next" {
+  tab = open_tab("/")
+  play(tab, "dreamer find unite")
+  tab.click("Next puzzle")
+  expect title(tab) == "Hatchling 2" and tab.is_focused("Your word")
+}
+
+test "the daily puzzle goes by the player's own date" {
+  (zone, offset) = each(("Pacific/Kiritimati", 14h), ("Pacific/Honolulu", -10h))
+  tab = open_blank_tab()
+  tab.set_time_zone(zone)
+  tab.visit("/")
+  tab.click("Daily")
+  expect title(tab) == "Daily {time.date(Clock.now() + offset)}"
+}
+
+test "a doodle has no pearls, and never ends" {
+  tab = open_tab("/")
+  tab.click("Doodle")
+  play(tab, "paper fleet")
+  expect score(tab) == ["10", "2", "1"]
+  expect tab.count(css("#board .pearl")) == 0 and tab.is_visible("Your word")
+}
+
+test "two tabs grow the same dragon" {
+  (first, second) = (open_tab("/"), open_tab("/"))
+  play(first, "dreamer")
+  play(second, "find")
+  second.type("Your word", "cat")
+  play(first, "unite")
+  expect second.is_visible("Every pearl!")
+  expect played_letters(second) == "dreamerfindunite" and second.count(css("#board .draft")) == 0
+}
+
+test "playing in one tab leaves another on its own sheet" {
+  (first, second) = (open_tab("/"), open_tab("/?sheet=doodle"))
+  play(second, "cat")
+  play(first, "paper")
+  expect title(first) == "Hatchling 1" and played_letters(second) == "cat"
+}
+
+test "saved words that break the rules are left off" {
+  tab = open_tab("/")
+  tab.store(:local, "paper-dragon", `{"sheets":{"hatchling-1":{"words":["paper","flame","cat"]}}}`)
+  tab.reload()
+  expect played_letters(tab) == "paper"
+}
+
+test "the game goes on when nothing can be saved" {
+  tab = open_tab("/")
+  tab.set_storage_full(true)
+  play(tab, "paper tiger")
+  expect played_letters(tab) == "papertiger"
+}
+
+test "going Back withdraws the question, so it can't unfold another sheet" {
+  tab = open_tab("/")
+  play(tab, "paper")
+  tab.click("Doodle")
+  play(tab, "cat")
+  tab.click("Start over")
+  expect tab.is_visible("Unfold it")
+  tab.back()
+  expect not tab.is_visible("Unfold it") and played_letters(tab) == "paper"
+  tab.forward()
+  expect played_letters(tab) == "cat"
+}
