@@ -3,9 +3,16 @@ import widgets/tabs
 import ./board { Board }
 import ./chooser { Kinds, SheetTitle }
 import ./entry { Entry }
+import ./finder { Finder }
 import ./game
+import ./picture { Picture }
 import ./saves
 import ./score { Result, Score, Story }
+
+live picture = Picture {
+  ..Picture(game.dragon, finder.previewed else game.draft, game.pearls),
+  is_finished: game.is_solved,
+}
 
 view Page() {
   <div class="game" on.keydown={steer_to_field(event)}>
@@ -15,7 +22,7 @@ view Page() {
     </header>
     <main>
       <tabs.Panel id="kinds" class="table">
-        <div class="night"><Board key={saves.sheet.key()} picture={game.picture}/></div>
+        <div class="night"><Board key={saves.sheet.key()} picture={@picture}/></div>
         <Desk/>
       </tabs.Panel>
     </main>
@@ -33,6 +40,7 @@ view Desk() {
       <Entry/>
     }
     <Story/>
+    if not game.is_solved { <Finder/> }
   </div>
 }
 

@@ -1,6 +1,7 @@
 // The field where a word is typed, and what's said about it.
 import icons { Icon }
 import ./advice { capital }
+import ./finder
 import ./game
 import ./strip { turn_for }
 
@@ -11,6 +12,11 @@ pub view Entry() {
         id="word"
         aria-label="Your word"
         aria-describedby="advice"
+        role="combobox"
+        aria-autocomplete="list"
+        aria-expanded={not finder.list.listed.is_empty()}
+        aria-controls={finder.list.id}
+        aria-activedescendant={finder.list.active_id}
         placeholder="Type a word"
         autocomplete="off"
         autocapitalize="none"
@@ -19,7 +25,8 @@ pub view Entry() {
         autofocus
         value={game.draft}
         on.input={game.type_in(value)}
-        on.keydown.escape={game.type_in("")}
+        on.keydown={if not finder.list.press(event) and event.key == "Escape" { game.type_in("") }}
+        on.blur={finder.list.close()}
       />
       <button class="primary">"Fold"</button>
     </div>

@@ -3,7 +3,6 @@ import widgets/dialog
 import ./advice { advise }
 import ./dragon { Dragon }
 import ./grid { Corner }
-import ./picture { Picture }
 import ./saves
 
 const longest_draft = 20
@@ -18,7 +17,6 @@ pub var draft = ""
 pub var was_refused = false
 
 pub live trial = @dragon.try_out(@draft)
-pub live picture = Picture { ..Picture(@dragon, @draft, @pearls), is_finished: @is_solved }
 pub live remark = advise(@dragon, @pearls, @draft, @was_refused)
 
 // A draft is dropped when its sheet is left, or when another tab solves the puzzle.

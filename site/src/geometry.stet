@@ -58,3 +58,18 @@ pub fn Frame.around(corners: [Corner], least_span: Int = 5) -> Frame {
     side: max(bounds.span(), least_span) * square + 2 * margin,
   }
 }
+
+// A small drawing of a path, in grid squares, with its start at the origin.
+pub data Thumbnail { view_box: Text, points: Text }
+
+pub fn thumbnail(start: Corner, path: [Corner]) -> Thumbnail {
+  moved = ([start] + path).map(corner => Corner { x: corner.x - start.x, y: corner.y - start.y })
+  bounds = Bounds.around(Corner { x: 0, y: 0 }, moved)
+  side = max(bounds.span(), 3) + 1
+  left = F64(bounds.left + bounds.right - side) / 2.0
+  top = F64(bounds.top + bounds.bottom - side) / 2.0
+  Thumbnail {
+    view_box: "{left} {top} {side} {side}",
+    points: moved.map(corner => "{corner.x},{corner.y}").join(" "),
+  }
+}

@@ -1,0 +1,55 @@
+.finder {
+  display: grid;
+  gap: 0.6rem;
+}
+
+.group {
+  display: grid;
+  grid-template-columns: repeat(3, minmax(0, 1fr));
+  gap: 0.25rem;
+}
+
+h3 {
+  grid-column: 1 / -1;
+  color: var(--muted-foreground);
+  font: 600 0.75rem var(--font-sans);
+  letter-spacing: 0.1em;
+  text-transform: uppercase;
+}
+
+[role="option"] {
+  display: flex;
+  align-items: center;
+  gap: 0.3rem;
+  padding: 0.2rem 0.3rem;
+  border: 1px solid transparent;
+  border-radius: 0.4rem;
+  background: color-mix(in srgb, var(--card) 65%, transparent);
+  font: 1rem var(--font-heading);
+  cursor: pointer;
+}
+
+[role="option"]:hover, [aria-selected="true"] {
+  border-color: var(--primary-text);
+  background: var(--card);
+}
+
+span {
+  overflow: hidden;
+  text-overflow: ellipsis;
+}
+
+svg {
+  flex: none;
+  width: 1.75rem;
+  height: 1.75rem;
+  fill: var(--foreground);
+}
+
+polyline {
+  fill: none;
+  stroke: var(--paper-front);
+  stroke-width: 0.42;
+  stroke-linecap: round;
+  stroke-linejoin: round;
+}

@@ -1,0 +1,50 @@
+import test_tabs { css, open_tab, role }
+import ./helpers { letters, play, played_letters }
+
+with test_tabs
+
+const draft_letters = "#board .letter.draft"
+
+test "a suggestion is shown when it's pointed at, and goes in the field when it's clicked" {
+  tab = open_tab("/")
+  tab.type("Your word", "drago")
+  tab.hover(role(:option, "dragons"))
+  expect letters(tab, draft_letters) == "dragons" and tab.value("Your word") == "drago"
+  tab.hover("Fold")
+  expect letters(tab, draft_letters) == "drago"
+  tab.click(role(:option, "dragon"))
+  expect tab.value("Your word") == "dragon" and tab.is_focused("Your word")
+  tab.press("enter")
+  expect played_letters(tab) == "dragon"
+}
+
+test "typing takes the board back from a pointer that's resting on the list" {
+  tab = open_tab("/")
+  tab.type("Your word", "drago")
+  tab.hover(role(:option, "dragons"))
+  tab.press("n")
+  expect letters(tab, draft_letters) == "dragon"
+}
+
+test "the arrow keys and Enter pick a suggestion, and a second Enter plays it" {
+  tab = open_tab("/")
+  tab.type("Your word", "drago")
+  tab.press("down")
+  tab.press("down")
+  expect letters(tab, draft_letters) == "dragons"
+  tab.press("enter")
+  expect tab.value("Your word") == "dragons" and played_letters(tab) == ""
+  tab.press("enter")
+  expect played_letters(tab) == "dragons" and letters(tab, draft_letters) == ""
+}
+
+test "a suggestion's shape is the path that it would take from the head" {
+  tab = open_tab("/")
+  play(tab, "cat")
+  tab.type("Your word", "orang")
+
+  // The head faces south after "cat".
+  expect tab.texts(role(:option))[0] == "orange"
+  expect tab.attribute(css(".group:first-child h3 + div polyline"), "points")
+    == "0,0 0,1 1,1 1,2 2,2 2,3 1,3"
+}

@@ -1,0 +1,80 @@
+// Searches the list for words that could be played next.
+import ./dragon { Dragon }
+import ./lexicon { all_words, everyday_words, starting_with }
+import ./strip { turn_for }
+
+const group_size = 9
+
+// This prime is larger than the list, so stepping by it visits every word once, in a jumbled order.
+const stride = 104_729
+
+pub data Group { title: Text, words: List<Text> }
+
+// No word is in two groups, and no group is empty.
+pub fn suggest(dragon: Dragon, draft: Str) -> List<Group> {
+  groups: List<Group> = if draft.is_empty() {
+    [
+      Group {
+        title: "Words to try",
+        words: first_fitting(dragon, jumbled(dragon), count: 12, are_varied: true),
+      },
+    ]
+  } else {
+    [
+      Group { title: "Starting with {draft.upper_ascii()}", words: completions(dragon, draft) },
+      Group { title: "Folding the same way", words: lookalikes(dragon, draft) },
+    ]
+  }
+
+  groups.filter(group => not group.words.is_empty())
+}
+
+// The order changes as the dragon grows, so that each turn offers other words.
+fn jumbled(dragon: Dragon) -> List<Text> {
+  start = 97 * dragon.strip.folds.sum(fold => Int(fold.letter))
+  List.filled_by(
+    everyday_words.size,
+    i => everyday_words[(start + (i + 1) * stride) % everyday_words.size],
+  )
+}
+
+fn completions(dragon: Dragon, draft: Str) -> List<Text> {
+  longer = starting_with(draft).filter(word => word != draft)
+  first_fitting(dragon, longer.sorted_by(word => word.size), are_varied: true)
+}
+
+// The draft needn't be a word, so a path can be sketched with any letters, such as "abbab".
+fn lookalikes(dragon: Dragon, draft: Str) -> List<Text> {
+  alike =
+    all_words.filter(word => starts_by_folding_like(word, draft) and not word.starts_with(draft))
+  first_fitting(dragon, alike.sorted_by(word => word.size))
+}
+
+fn starts_by_folding_like(word: Str, model: Str) -> Bool {
+  if word.size < model.size { return false }
+  for i, letter in model.bytes {
+    if turn_for(word[i]) != turn_for(letter) { return false }
+  }
+
+  true
+}
+
+// With `are_varied`, no two of the words take the same path.
+fn first_fitting(
+  dragon: Dragon,
+  candidates: [Text],
+  count: Int = group_size,
+  are_varied: Bool = false,
+) -> List<Text> {
+  claim every word in result { dragon.accepts(word) }
+
+  var found = List<Text>()
+  for word in candidates {
+    if found.size == count { break }
+    is_repeat = are_varied
+      and found.any(other => other.size == word.size and starts_by_folding_like(word, other))
+    if not is_repeat and dragon.accepts(word) { found.push(word) }
+  }
+
+  found
+}

@@ -1,0 +1,36 @@
+fn offered(played: [Text], draft: Str) -> List<(Text, List<Text>)> {
+  suggest(Dragon.from_words(played), draft).map(group => (group.title, group.words))
+}
+
+test "the start of a word is completed, shortest first, by the words that fit" {
+  // The Y of "dragonfly" would land on its O.
+  expect offered([], "drago")[0] == ("Starting with DRAGO", ["dragon", "dragons"])
+}
+
+test "a sketch finds words that fold like it" {
+  [(title, words)] = offered([], "abbab") else panic("expected one group")
+  expect title == "Folding the same way" and words.size == 9
+  for word in words {
+    expect word.bytes.map(letter => "aeiou".bytes.has(letter)) == [true, false, false, true, false]
+  }
+}
+
+test "a word that collides is offered others that earn a scale there" {
+  [(_, words)] = offered(["paper"], "flame") else panic("expected one group")
+
+  // That path meets the E of "paper", and then its A.
+  expect words.size == 2 and words.all(word => word[2] == 'e' and word[4] == 'a')
+}
+
+test "nothing is offered to a dragon that's boxed in" {
+  expect offered(["dry"], each("", "a")).is_empty()
+}
+
+test "every suggestion can be played, and none is offered twice" {
+  played = each("a", "paper", "ants", "extreme")
+  draft = each("", "a", "ap", "abba")
+  words = offered([played], draft).flat_map(group => group.1)
+  runs_into_tail = played == "ants" and draft == "abba"
+  expect words.is_empty() == runs_into_tail and Set.of(words).size == words.size
+  for word in words { expect Dragon.from_words([played, word]).words.size == 2 }
+}
