@@ -74,7 +74,7 @@ fn before_typing(dragon: Dragon) -> Advice {
   Advice { text: "Type a word, and watch where it folds." }
 }
 
-fn is_boxed_in(dragon: Dragon) -> Bool { not all_words.any(word => dragon.accepts(word)) }
+pub fn is_boxed_in(dragon: Dragon) -> Bool { not all_words.any(word => dragon.accepts(word)) }
 
 pub fn against_par(words: Int, par: Int) -> Text {
   if words == par { return "right on par" }

@@ -7,10 +7,12 @@ import ./finder { Finder }
 import ./game
 import ./picture { Picture }
 import ./saves
-import ./score { Result, Score, Story }
+import ./score { Result, Score }
+import ./story { Story }
 
 live picture = Picture {
   ..Picture(game.dragon, finder.previewed else game.draft, game.pearls),
+  route: game.shown_route?.strip.corners() else [],
   is_finished: game.is_solved,
 }
 

@@ -3,7 +3,7 @@ import extra/zoomable { Zoomable }
 import ./creature { Body, Head }
 import ./geometry { Frame, inside_of, placed, square }
 import ./grid { Corner }
-import ./marks { Clash, Fork }
+import ./marks { Clash, Fork, Route }
 import ./picture { Picture }
 import ./strip { Fold }
 
@@ -66,6 +66,7 @@ view Scene(picture: Picture) {
   strip = picture.strip
 
   <Body strip={strip} played={picture.played} is_dancing={picture.is_finished}/>
+  if not picture.route.is_empty() { <Route corners={picture.route}/> }
   <Head strip={strip}/>
   if picture.offending_letter is none and not picture.is_finished { <Fork strip={strip}/> }
   <Letters picture={picture}/>

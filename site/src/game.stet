@@ -1,8 +1,9 @@
 // The game on the open sheet, and the word that's being typed.
 import widgets/dialog
-import ./advice { advise }
+import ./advice { advise, is_boxed_in }
 import ./dragon { Dragon }
 import ./grid { Corner }
+import ./hint { hint }
 import ./saves
 
 const longest_draft = 20
@@ -11,6 +12,10 @@ pub live puzzle = saves.sheet.puzzle()
 pub live pearls: List<Corner> = @puzzle?.pearls else []
 pub live dragon = Dragon.from_words(saves.notebook.progress(saves.sheet).words)
 pub live is_solved = solves_puzzle(@dragon)
+pub live is_stuck = is_boxed_in(@dragon)
+
+pub var shows_route = false
+pub live shown_route: Dragon? = if @shows_route { @puzzle?.route } else { none }
 
 // The draft has only the letters a to z.
 pub var draft = ""
@@ -24,6 +29,12 @@ task drop_draft {
   restart on saves.sheet, @is_solved
 
   type_in("")
+}
+
+task hide_route {
+  restart on saves.sheet
+
+  @shows_route = false
 }
 
 fn solves_puzzle(grown: Dragon) -> Bool { @puzzle?.is_solved_by(grown.strip) else false }
@@ -52,6 +63,10 @@ pub fn enter() {
   saves.save(longer.words, solves_puzzle(longer))
   @draft = ""
 }
+
+pub fn take_hint() { type_in(hint(@puzzle else return, @dragon) else return) }
+
+pub fn toggle_route() { @shows_route = not @shows_route }
 
 pub fn undo() { keep_words(max(@dragon.words.size - 1, 0)) }
 

@@ -55,3 +55,14 @@ text {
 }
 
 @keyframes throb { to { scale: 1.12 } }
+
+.route {
+  fill: none;
+  stroke: #ffe39a;
+  stroke-width: 7;
+  stroke-dasharray: 0 16.67;
+  stroke-linecap: round;
+  animation: march 0.9s linear infinite;
+}
+
+@keyframes march { to { stroke-dashoffset: -16.67 } }

@@ -1,14 +1,14 @@
-// Marks on the board in front of the head, which show what the next letter would do.
+// Marks on the board that aren't part of the dragon: where it could go, and where it can't.
 import ./geometry { placed, square }
-import ./grid { Heading }
-import ./strip { Strip }
+import ./grid { Corner, Heading }
+import ./strip { Strip, tail }
 
 // The corner where the next letter lands, and the two ways that it could fold from there.
 pub view Fork(strip: Strip) {
   <g class="fork" transform={placed(strip.ahead())}>
     <Branch heading={strip.heading().turned(:left)} kind="vowel"/>
     <Branch heading={strip.heading().turned(:right)} kind="consonant"/>
-    if strip.letter_at(strip.ahead()) is none { <circle r="9"/> }
+    if not strip.faces_itself() { <circle r="9"/> }
   </g>
 }
 
@@ -36,4 +36,10 @@ pub view Clash(strip: Strip, letter: u8) {
       <path d="M-19,19 19,-19"/>
     </g>
   </g>
+}
+
+pub view Route(corners: [Corner]) {
+  points = ([tail] + corners).map(corner => "{corner.x * square},{corner.y * square}")
+
+  <polyline class="route" points={points.join(" ")}/>
 }

@@ -10,6 +10,8 @@ pub data Picture {
   played: Size,
   offending_letter: u8? = none,
   pearls: List<Corner> = [],
+  // This is empty unless the player has asked to see it.
+  route: List<Corner> = [],
   is_finished: Bool = false,
 }
 
@@ -23,7 +25,9 @@ pub fn Picture.new(dragon: Dragon, draft: Str, pearls: [Corner]) -> Picture {
   }
 }
 
-pub fn Picture.frame(self) -> Frame { Frame.around(@strip.corners() + @pearls + [@strip.ahead()]) }
+pub fn Picture.frame(self) -> Frame {
+  Frame.around(@strip.corners() + @pearls + @route + [@strip.ahead()])
+}
 
 // A letter is written on the piece after its own, so a draft's paper is under the last one played.
 pub fn Picture.is_on_plain_paper(self, index: Size) -> Bool {

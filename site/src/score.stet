@@ -47,20 +47,3 @@ pub view Result(puzzle: Puzzle) {
     </div>
   </section>
 }
-
-// The words that have been played, and the buttons that take them back.
-pub view Story() {
-  <section class="story">
-    <div class="tools">
-      <button class="ghost" disabled={game.dragon.words.is_empty()} on.click={game.undo()}>
-        <Icon name={icons.undo_2}/>"Undo"
-      </button>
-      <button class="ghost" disabled={game.dragon.words.is_empty()} on.click={game.start_over()}>
-        <Icon name={icons.rotate_ccw}/>"Start over"
-      </button>
-    </div>
-    <ol aria-label="Your words">
-      for i, word in game.dragon.words key i { <li>{word}</li> }
-    </ol>
-  </section>
-}

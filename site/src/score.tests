@@ -15,7 +15,7 @@ test "the figures count what's been played, and leave out the draft" {
   tab.type("Your word", "orange")
   expect score(tab) == ["1 of 7", "2 par 5", "1"]
   expect tab.count(css("#board .pearl")) == 7 and tab.count(css("#board .gathered")) == 1
-  expect tab.texts(css(".story li")) == ["paper", "fleet"]
+  expect tab.texts(css(".played li")) == ["paper", "fleet"]
 }
 
 test "gathering the last pearl ends the puzzle, and Undo opens it again" {

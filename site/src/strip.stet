@@ -76,6 +76,8 @@ pub fn Strip.letter_at(self, corner: Corner) -> u8? {
   @folds.first_where(fold => fold.at == corner)?.letter
 }
 
+pub fn Strip.faces_itself(self) -> Bool { @ahead() == tail or @letter_at(@ahead()) is not none }
+
 pub fn Strip.corners(self) -> List<Corner> { @folds.map(fold => fold.at) }
 
 pub fn Strip.scales(self) -> Int { @folds.count(fold => fold.is_scale) }

@@ -1,0 +1,38 @@
+.story {
+  display: grid;
+  gap: 0.5rem;
+}
+
+.tools {
+  display: flex;
+  flex-wrap: wrap;
+  justify-content: space-between;
+}
+
+.tools button { padding-inline: 0.5rem }
+
+.story ol {
+  display: flex;
+  flex-wrap: wrap;
+  gap: 0.35rem 0.15rem;
+  margin: 0;
+  padding: 0;
+  list-style: none;
+}
+
+.story ol:empty { display: none }
+
+/* The words are scraps of the same red paper as the dragon. */
+.story li {
+  margin: 0;
+  padding: 0.15rem 0.9rem;
+  clip-path: polygon(0.5rem 0, 100% 0, calc(100% - 0.5rem) 100%, 0 100%);
+  background: var(--paper-back);
+  color: #fff6e0;
+  font: 700 1rem / 1.5 var(--font-heading);
+}
+
+.story .route li {
+  background: var(--gold);
+  color: #2a1a3a;
+}

@@ -1,0 +1,45 @@
+// The words that have been played, with the buttons that take them back or help with the next.
+import icons { Icon }
+import ./game
+
+pub view Story() {
+  <section class="story">
+    <Tools/>
+    <ol class="played" aria-label="Your words">
+      for i, word in game.dragon.words key i { <li>{word}</li> }
+    </ol>
+    if game.shown_route is some(route) {
+      <ol class="route" aria-label="The route's words">
+        for i, word in route.words key i { <li>{word}</li> }
+      </ol>
+    }
+  </section>
+}
+
+view Tools() {
+  is_bare = game.dragon.words.is_empty()
+
+  <div class="tools">
+    <button class="ghost" disabled={is_bare} on.click={game.undo()}>
+      <Icon name={icons.undo_2}/>"Undo"
+    </button>
+    <button class="ghost" disabled={is_bare} on.click={game.start_over()}>
+      <Icon name={icons.rotate_ccw}/>"Start over"
+    </button>
+    if game.puzzle is not none {
+      <button
+        class="ghost"
+        disabled={game.is_solved or game.is_stuck}
+        on.click={
+          game.take_hint()
+          Window.focus("word")
+        }
+      >
+        <Icon name={icons.lightbulb}/>"Hint"
+      </button>
+      <button class="ghost" aria-pressed={game.shows_route} on.click={game.toggle_route()}>
+        <Icon name={icons.route}/>"Solution"
+      </button>
+    }
+  </div>
+}

@@ -1,0 +1,38 @@
+import test_tabs { css, open_tab }
+import ./helpers { play, played_letters, score }
+
+with test_tabs
+
+test "a hint goes in the field, and hints alone solve a puzzle at par" {
+  tab = open_tab("/")
+  tab.click("Hint")
+  expect tab.value("Your word") == "dreamer" and played_letters(tab) == ""
+  for _ in 0..3 {
+    tab.click("Hint")
+    tab.press("enter")
+  }
+
+  expect score(tab) == ["4 of 4", "3 par 3", "0"] and tab.is_disabled("Hint")
+}
+
+test "there's no hint for a dragon that's boxed in" {
+  tab = open_tab("/")
+  play(tab, "dry")
+  expect tab.is_disabled("Hint")
+}
+
+test "the solution is drawn when it's asked for, and only on that sheet" {
+  tab = open_tab("/")
+  expect tab.count(css(".route")) == 0
+  tab.click("Solution")
+  expect tab.texts(css("ol.route li")) == ["dreamer", "find", "unite"]
+  points = tab.attribute(css("#board .route"), "points") else ""
+  expect points.starts_with("0,0 100,0 100,100 0,100 0,200 100,200 100,300 200,300 ")
+  expect points.words().list().size == 17
+
+  tab.click("Solution")
+  expect tab.count(css(".route")) == 0
+  tab.click("Solution")
+  tab.click("Next sheet")
+  expect tab.count(css(".route")) == 0
+}
