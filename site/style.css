@@ -25,6 +25,9 @@
   }
 }
 
+h1, h2, h3 { font-family: var(--font-heading) }
+.game :is(h1, h2, h3, p, [role="tablist"]):not(dialog *) { margin-block: 0 }
+
 body { background: var(--desk) }
 
 .game {

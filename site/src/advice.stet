@@ -31,7 +31,7 @@ pub fn capital(letter: u8) -> Text { "{Char(letter)}".upper_ascii() }
 
 // `was_entered` says that the player has tried to play the draft as it stands.
 pub fn advise(dragon: Dragon, pearls: [Corner], draft: Str, was_entered: Bool) -> Advice {
-  if draft.is_empty() { return before_typing(dragon) }
+  if draft.is_empty() { return before_typing(dragon, pearls) }
 
   Trial { strip, refusal } = dragon.try_out(draft)
   refused = if was_entered { "Refused. " } else { "" }
@@ -60,7 +60,7 @@ fn collision(strip: Strip, letter: u8) -> Text {
   "The {capital(letter)} would land on a corner that holds {capital(held)}."
 }
 
-fn before_typing(dragon: Dragon) -> Advice {
+fn before_typing(dragon: Dragon, pearls: [Corner]) -> Advice {
   if is_boxed_in(dragon) {
     return Advice { text: "No word fits from here. Undo to back out.", tone: :bad }
   }
@@ -71,7 +71,11 @@ fn before_typing(dragon: Dragon) -> Advice {
     }
   }
 
-  Advice { text: "Type a word, and watch where it folds." }
+  if pearls.is_empty() {
+    return Advice { text: "There's nothing to chase here. Coil as you like, and hunt for scales." }
+  }
+
+  Advice { text: "Steer through every pearl, in as few words as you can." }
 }
 
 pub fn is_boxed_in(dragon: Dragon) -> Bool { not all_words.any(word => dragon.accepts(word)) }

@@ -1,10 +1,11 @@
 import widgets/dialog
 import widgets/tabs
-import ./board { Board }
+import ./board { Board, Paints }
 import ./chooser { Kinds, SheetTitle }
 import ./entry { Entry }
 import ./finder { Finder }
 import ./game
+import ./help { HelpButton }
 import ./picture { Picture }
 import ./saves
 import ./score { Result, Score }
@@ -21,6 +22,7 @@ view Page() {
     <header>
       <h1>"The Paper Dragon"</h1>
       <Kinds/>
+      <HelpButton/>
     </header>
     <main>
       <tabs.Panel id="kinds" class="table">
@@ -28,6 +30,7 @@ view Page() {
         <Desk/>
       </tabs.Panel>
     </main>
+    <Paints/>
     <dialog.ConfirmDialog/>
   </div>
 }

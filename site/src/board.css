@@ -1,4 +1,4 @@
-svg {
+svg[role="img"] {
   display: block;
   width: 100%;
   height: 100%;

@@ -10,28 +10,30 @@ import ./strip { Fold }
 const view_side = 1000
 
 pub view Board(picture: Picture) {
-  live frame = picture.frame()
-
-  <Zoomable label="Board" fills={true}>
-    <svg
-      id="board"
-      viewBox="{-view_side / 2} {-view_side / 2} {view_side} {view_side}"
-      role="img"
-      aria-label={picture.description()}
-    >
-      <Paints/>
-      <g class="camera" style.scale="{F64(view_side) / F64(@frame.side)}">
-        <g class="camera" style.translate="{-@frame.x}px {-@frame.y}px">
-          <Grid frame={@frame}/>
-          <Scene picture={picture}/>
-        </g>
-      </g>
-    </svg>
-  </Zoomable>
+  <Zoomable id="board" label="Board" fills={true}><Drawing picture={picture}/></Zoomable>
 }
 
-view Paints() {
-  <defs>
+// The view box stays the same, and the scene moves inside it, so that CSS can ease each change.
+pub view Drawing(picture: Picture, least_span: Int = 5) {
+  live frame = picture.frame(least_span)
+
+  <svg
+    viewBox="{-view_side / 2} {-view_side / 2} {view_side} {view_side}"
+    role="img"
+    aria-label={picture.description()}
+  >
+    <g class="camera" style.scale="{F64(view_side) / F64(@frame.side)}">
+      <g class="camera" style.translate="{-@frame.x}px {-@frame.y}px">
+        <Grid frame={@frame}/>
+        <Scene picture={picture}/>
+      </g>
+    </g>
+  </svg>
+}
+
+// Every drawing shares these, so the page draws them once.
+pub view Paints() {
+  <svg class="sr-only" aria-hidden="true">
     <pattern id="grid" x="-50" y="-50" width={square} height={square} patternUnits="userSpaceOnUse">
       <path class="grid-line" d="M0,50H100M50,0V100"/>
       <circle class="grid-dot" cx="50" cy="50" r="3.5"/>
@@ -46,7 +48,7 @@ view Paints() {
       <stop offset="0.3" stop-color="#cdd9ff" stop-opacity="0.5"/>
       <stop offset="1" stop-color="#cdd9ff" stop-opacity="0"/>
     </radialGradient>
-  </defs>
+  </svg>
 }
 
 // The grid has no edge, so this reaches well past the frame, to fill a board of any shape.

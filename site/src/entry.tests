@@ -54,7 +54,8 @@ test "a word that isn't listed is refused, and Escape clears it" {
   play(tab, "baba")
   expect played_letters(tab) == "" and advice(tab) == "Refused. BABA isn't in the word list."
   tab.press("escape")
-  expect tab.value("Your word") == "" and advice(tab) == "Type a word, and watch where it folds."
+  expect tab.value("Your word") == ""
+    and advice(tab) == "Steer through every pearl, in as few words as you can."
 }
 
 test "capitals are accepted, and other characters are dropped" {

@@ -25,8 +25,8 @@ pub fn Picture.new(dragon: Dragon, draft: Str, pearls: [Corner]) -> Picture {
   }
 }
 
-pub fn Picture.frame(self) -> Frame {
-  Frame.around(@strip.corners() + @pearls + @route + [@strip.ahead()])
+pub fn Picture.frame(self, least_span: Int) -> Frame {
+  Frame.around(@strip.corners() + @pearls + @route + [@strip.ahead()], least_span: least_span)
 }
 
 // A letter is written on the piece after its own, so a draft's paper is under the last one played.

@@ -1,0 +1,14 @@
+import test_tabs { css, open_tab }
+import ./helpers { letters }
+
+with test_tabs
+
+test "the examples show what their captions say" {
+  tab = open_tab("/")
+  tab.click("How to play")
+  expect letters(tab, "figure:nth-child(1) .letter") == "paper"
+  expect letters(tab, "figure:nth-child(2) .scale") == "e"
+  expect letters(tab, "figure:nth-child(3) .clash") == "e"
+  tab.click("Start folding")
+  expect tab.count(css("figure")) == 0
+}
