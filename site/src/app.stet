@@ -1,5 +1,6 @@
 import widgets/dialog
 import widgets/tabs
+import widgets/toasts
 import ./board { Board, Paints }
 import ./chooser { Kinds, SheetTitle }
 import ./entry { Entry }
@@ -32,6 +33,7 @@ view Page() {
     </main>
     <Paints/>
     <dialog.ConfirmDialog/>
+    <toasts.ToastList/>
   </div>
 }
 

@@ -1,5 +1,7 @@
 // The figures above the field, and the card that takes its place when a puzzle is solved.
+import browser
 import icons { Icon }
+import widgets/toasts
 import ./advice { against_par }
 import ./game
 import ./puzzle { Puzzle }
@@ -44,6 +46,24 @@ pub view Result(puzzle: Puzzle) {
           "Next puzzle"<Icon name={icons.arrow_right}/>
         </button>
       }
+      <button on.click={copy_result(puzzle.par())}>
+        <Icon name={icons.share_2}/>"Copy result"
+      </button>
     </div>
   </section>
+}
+
+// The text has a link to the puzzle, and doesn't give away the words.
+action copy_result(par: Int) {
+  skip if running
+
+  words = game.dragon.words.size
+  scales = game.dragon.strip.scales().with_noun("scale", "scales")
+  figures = "{words.with_noun("word", "words")}, {against_par(words, par)}, with {scales}"
+  link = "{window.origin}{window.location.pathname}?sheet={saves.sheet.key()}"
+  if await Clipboard.write("The Paper Dragon, {saves.sheet.title()}: {figures}.\n{link}") {
+    toasts.show("Copied, with a link to this puzzle.", kind: :success)
+  } else {
+    toasts.show("This browser wouldn't copy it.", kind: :error)
+  }
 }

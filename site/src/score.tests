@@ -58,3 +58,15 @@ test "starting over asks first" {
   tab.click("Unfold it")
   expect played_letters(tab) == ""
 }
+
+test "a result is copied with a link to its puzzle" {
+  tab = open_tab("/?sheet=drake-1")
+
+  // The last three words reach the same corners as "justify".
+  play(tab, "verb equip kiosk notice just if a")
+  expect tab.is_visible("You took 7 words, which is 2 over par.")
+  tab.click("Copy result")
+  [figures, link] = (tab.copied() else "").lines() else panic("expected two lines")
+  expect figures == "The Paper Dragon, Drake 1: 7 words, 2 over par, with 1 scale."
+  expect link.starts_with("http") and link.ends_with("/?sheet=drake-1")
+}
