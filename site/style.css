@@ -18,7 +18,7 @@
 
 @media (prefers-color-scheme: dark) {
   :root {
-    --desk: #1b1720;
+    --desk: #100e0d;
     --vowel: #6fe3d0;
     --consonant: #ffb774;
     --clash-text: #ff86c3;
@@ -69,6 +69,10 @@ h1 {
   color-scheme: dark;
 }
 
+/* Until the board is zoomed, only the button that zooms in shows, so that less of it is covered. */
+.night :has(> button) { flex-direction: row-reverse }
+.night button:is(:disabled, [aria-disabled="true"]) { opacity: 0 }
+
 .desk {
   display: flex;
   flex-direction: column;
@@ -77,6 +81,33 @@ h1 {
   margin: -4px;
   padding: 4px;
   overflow-y: auto;
+}
+
+/* On a phone the field comes straight under the board, so that both show above the keyboard. */
+@media (max-width: 52rem) {
+  .game {
+    gap: 0.5rem;
+    height: auto;
+    padding: 0.5rem 0.75rem 1.5rem;
+  }
+
+  .game > header [role="tablist"] {
+    order: 1;
+    justify-content: space-between;
+    width: 100%;
+  }
+
+  h1 { font-size: 1.35rem }
+
+  .table {
+    grid-template-columns: minmax(0, 1fr);
+    grid-template-rows: none;
+    gap: 0.6rem;
+  }
+
+  .table > .night { height: clamp(14rem, 100dvh - 10rem, min(100vw - 1.5rem, 34rem)) }
+  .desk { display: contents }
+  .sheet-title, .score { order: -1 }
 }
 
 @media (prefers-reduced-motion: reduce) {

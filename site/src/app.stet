@@ -3,6 +3,7 @@ import widgets/tabs
 import widgets/toasts
 import ./board { Board, Paints }
 import ./chooser { Kinds, SheetTitle }
+import ./clouds { Clouds }
 import ./entry { Entry }
 import ./finder { Finder }
 import ./game
@@ -27,7 +28,10 @@ view Page() {
     </header>
     <main>
       <tabs.Panel id="kinds" class="table">
-        <div class="night"><Board key={saves.sheet.key()} picture={@picture}/></div>
+        <div class="night">
+          <Clouds/>
+          <Board key={saves.sheet.key()} picture={@picture}/>
+        </div>
         <Desk/>
       </tabs.Panel>
     </main>

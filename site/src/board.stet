@@ -67,8 +67,8 @@ view Grid(frame: Frame) {
 view Scene(picture: Picture) {
   strip = picture.strip
 
-  <Body strip={strip} played={picture.played} is_dancing={picture.is_finished}/>
   if not picture.route.is_empty() { <Route corners={picture.route}/> }
+  <Body strip={strip} played={picture.played} is_dancing={picture.is_finished}/>
   <Head strip={strip}/>
   if picture.offending_letter is none and not picture.is_finished { <Fork strip={strip}/> }
   <Letters picture={picture}/>
@@ -100,7 +100,7 @@ view Letters(picture: Picture) {
 
 view Scale(fold: Fold) {
   <g class="scale" transform={placed(fold.at)}>
-    <path d="M0,-38C30,-38 38,-20 38,-6 38,16 18,34 0,44-18,34-38,16-38,-6-38,-20-30,-38 0,-38Z"/>
+    <path d="M0,-32C26,-32 33,-17 33,-5 33,14 16,30 0,38-16,30-33,14-33,-5-33,-17-26,-32 0,-32Z"/>
     <text>"{Char(fold.letter)}"</text>
   </g>
 }

@@ -50,3 +50,7 @@ dd small {
 .result .row { justify-content: center }
 
 @keyframes arrive { from { opacity: 0; scale: 0.92 } }
+
+@media (max-width: 52rem) {
+  dd { font-size: 1.4rem }
+}

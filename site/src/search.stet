@@ -13,12 +13,7 @@ pub data Group { title: Text, words: List<Text> }
 // No word is in two groups, and no group is empty.
 pub fn suggest(dragon: Dragon, draft: Str) -> List<Group> {
   groups: List<Group> = if draft.is_empty() {
-    [
-      Group {
-        title: "Words to try",
-        words: first_fitting(dragon, jumbled(dragon), count: 12, are_varied: true),
-      },
-    ]
+    [Group { title: "Words to try", words: first_fitting(dragon, "", jumbled(dragon), count: 12) }]
   } else {
     [
       Group { title: "Starting with {draft.upper_ascii()}", words: completions(dragon, draft) },
@@ -40,14 +35,14 @@ fn jumbled(dragon: Dragon) -> List<Text> {
 
 fn completions(dragon: Dragon, draft: Str) -> List<Text> {
   longer = starting_with(draft).filter(word => word != draft)
-  first_fitting(dragon, longer.sorted_by(word => word.size), are_varied: true)
+  first_fitting(dragon, draft, longer.sorted_by(word => word.size))
 }
 
 // The draft needn't be a word, so a path can be sketched with any letters, such as "abbab".
 fn lookalikes(dragon: Dragon, draft: Str) -> List<Text> {
   alike =
     all_words.filter(word => starts_by_folding_like(word, draft) and not word.starts_with(draft))
-  first_fitting(dragon, alike.sorted_by(word => word.size))
+  first_fitting(dragon, draft, alike.sorted_by(word => word.size))
 }
 
 fn starts_by_folding_like(word: Str, model: Str) -> Bool {
@@ -59,19 +54,19 @@ fn starts_by_folding_like(word: Str, model: Str) -> Bool {
   true
 }
 
-// With `are_varied`, no two of the words take the same path.
+// For variety, no two of the words go on past the draft by the same path.
 fn first_fitting(
   dragon: Dragon,
+  draft: Str,
   candidates: [Text],
   count: Int = group_size,
-  are_varied: Bool = false,
 ) -> List<Text> {
   claim every word in result { dragon.accepts(word) }
 
   var found = List<Text>()
   for word in candidates {
     if found.size == count { break }
-    is_repeat = are_varied
+    is_repeat = word.size > draft.size
       and found.any(other => other.size == word.size and starts_by_folding_like(word, other))
     if not is_repeat and dragon.accepts(word) { found.push(word) }
   }

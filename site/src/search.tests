@@ -34,3 +34,9 @@ test "every suggestion can be played, and none is offered twice" {
   expect words.is_empty() == runs_into_tail and Set.of(words).size == words.size
   for word in words { expect Dragon.from_words([played, word]).words.size == 2 }
 }
+
+test "words that go on past the draft each take a different path" {
+  words = offered([], each("", "s", "aa")).last()?.1 else []
+  paths = words.filter(word => word.size > 2).map(word => word.bytes.map(turn_for))
+  expect paths.size > 1 and Set.of(paths).size == paths.size
+}
