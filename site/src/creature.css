@@ -51,7 +51,7 @@
 
 /* When the last pearl is gathered, a wave of gold runs from the tail to the head. */
 .dancing .paper {
-  animation: gild 3.2s ease-out infinite;
+  animation: gild 3.2s ease-out 3;
   animation-delay: inherit;
 }
 

@@ -62,7 +62,4 @@ text {
   stroke-width: 7;
   stroke-dasharray: 0 16.67;
   stroke-linecap: round;
-  animation: march 0.9s linear infinite;
 }
-
-@keyframes march { to { stroke-dashoffset: -16.67 } }
