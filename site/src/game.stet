@@ -1,6 +1,7 @@
 // The game on the open sheet, and the word that's being typed.
 import widgets/dialog
-import ./advice { advise, is_boxed_in }
+import widgets/toasts
+import ./advice { advise }
 import ./dragon { Dragon }
 import ./grid { Corner }
 import ./hint { hint }
@@ -12,7 +13,6 @@ pub live puzzle = saves.sheet.puzzle()
 pub live pearls: List<Corner> = @puzzle?.pearls else []
 pub live dragon = Dragon.from_words(saves.notebook.progress(saves.sheet).words)
 pub live is_solved = solves_puzzle(@dragon)
-pub live is_stuck = is_boxed_in(@dragon)
 
 pub var shows_route = false
 pub live shown_route: Dragon? = if @shows_route { @puzzle?.route } else { none }
@@ -64,7 +64,12 @@ pub fn enter() {
   @draft = ""
 }
 
-pub fn take_hint() { type_in(hint(@puzzle else return, @dragon) else return) }
+pub fn take_hint() {
+  match hint(@puzzle else return, @dragon) {
+    some(word) => type_in(word)
+    none => toasts.show("There seems to be no clear way to every pearl from here. Try Undo.")
+  }
+}
 
 pub fn toggle_route() { @shows_route = not @shows_route }
 

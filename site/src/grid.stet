@@ -53,3 +53,12 @@ pub fn Bounds.holds(self, corner: Corner) -> Bool {
 
 // The length of the longer side.
 pub fn Bounds.span(self) -> Int { max(@right - @left, @bottom - @top) }
+
+pub fn Bounds.widened(self, margin: Int) -> Bounds {
+  Bounds {
+    left: @left - margin,
+    top: @top - margin,
+    right: @right + margin,
+    bottom: @bottom + margin,
+  }
+}

@@ -1,27 +1,67 @@
 // Picks a word for a player who's stuck.
 import ./dragon { Dragon }
-import ./grid { Corner }
+import ./grid { Bounds, Corner, Heading }
 import ./lexicon { all_words }
 import ./puzzle { Puzzle }
-import ./strip { Strip }
+import ./strip { Strip, tail, turn_for }
 
-// This looks only one word ahead, so off the route it can lead into a dead end.
+// Exploring the grid is too slow to do for every word.
+const shortlist_size = 120
+
+// Off the route, this looks for the word that gathers the most pearls and leaves a clear way to
+// each of the rest. That doesn't promise that words exist to finish the puzzle.
 pub fn hint(puzzle: Puzzle, dragon: Dragon) -> Text? {
   played = dragon.words.size
   route = puzzle.route.words
   if played < route.size and route[..played] == dragon.words { return route[played] }
 
-  left = puzzle.pearls_left(dragon.strip)
-  all_words
-    .filter(word => dragon.accepts(word))
-    .min_by(word => cost(dragon.try_out(word).strip, left))
+  rated = shortlist(puzzle, dragon).filter_map(word => {
+    strip = dragon.try_out(word).strip
+    left = puzzle.pearls_left(strip)
+    steps = try steps_to_nearest(strip, left)
+    some((left.size, steps, word.size, word))
+  })
+
+  rated.min()?.3
 }
 
-// Lower is better. The first things are to keep a way open and to gather pearls, and the next are
-// to get near another and to use little paper.
-fn cost(strip: Strip, pearls: [Corner]) -> (Bool, Int, Int, Int) {
-  left = pearls.filter(pearl => strip.letter_at(pearl) is none)
-  nearest = left.map(pearl => pearl.distance(strip.ahead())).min() else 0
-  is_blocked = not left.is_empty() and strip.faces_itself()
-  (is_blocked, left.size, nearest, strip.folds.size)
+// One word for each of the paths that look best as the crow flies.
+fn shortlist(puzzle: Puzzle, dragon: Dragon) -> List<Text> {
+  var paths = Map<List<Bool>, Text>()
+  for word in all_words {
+    path = word.bytes.map(letter => turn_for(letter) == :left)
+    if not paths.has(path) and dragon.accepts(word) { paths[path] = word }
+  }
+
+  var words = paths.values().sorted_by(word => {
+    strip = dragon.try_out(word).strip
+    left = puzzle.pearls_left(strip)
+    (left.size, left.map(pearl => pearl.distance(strip.ahead())).min() else 0, word.size)
+  })
+
+  words.truncate(shortlist_size)
+  words
+}
+
+// This is none if any of the pearls is walled off.
+fn steps_to_nearest(strip: Strip, pearls: [Corner]) -> Int? {
+  steps = explore(strip, Bounds.around(tail, strip.corners() + pearls).widened(3))
+  if not pearls.all(pearl => steps.has(pearl)) { return none }
+  pearls.filter_map(pearl => steps.get(pearl)).min() else 0
+}
+
+// How many letters it would take to reach each corner, by way of empty corners alone.
+fn explore(strip: Strip, bounds: Bounds) -> Map<Corner, Int> {
+  occupied = Set.of(strip.corners() + [tail])
+  var steps = Map<Corner, Int>(), queue = Deque<(Corner, Heading, Int)>()
+  queue.push_back((strip.ahead(), strip.heading(), 1))
+  while queue.pop_front() is some((corner, arriving, count)) {
+    if steps.has(corner) or occupied.has(corner) or not bounds.holds(corner) { continue }
+    steps[corner] = count
+    for leaving in [arriving.turned(:left), arriving.turned(:right)] {
+      queue.push_back((corner.step(leaving), leaving, count + 1))
+    }
+  }
+
+  steps
 }

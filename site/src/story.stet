@@ -29,7 +29,7 @@ view Tools() {
     if game.puzzle is not none {
       <button
         class="ghost"
-        disabled={game.is_solved or game.is_stuck}
+        disabled={game.is_solved}
         on.click={
           game.take_hint()
           Window.focus("word")

@@ -15,10 +15,12 @@ test "a hint goes in the field, and hints alone solve a puzzle at par" {
   expect score(tab) == ["4 of 4", "3 par 3", "0"] and tab.is_disabled("Hint")
 }
 
-test "there's no hint for a dragon that's boxed in" {
+test "a dragon that's boxed in is told to undo, in place of a hint" {
   tab = open_tab("/")
   play(tab, "dry")
-  expect tab.is_disabled("Hint")
+  tab.click("Hint")
+  expect tab.is_visible("There seems to be no clear way to every pearl from here. Try Undo.")
+  expect tab.value("Your word") == ""
 }
 
 test "the solution is drawn when it's asked for, and only on that sheet" {
