@@ -44,3 +44,19 @@ test "a scale is drawn where the letters meet" {
   play(tab, "paper fleet")
   expect drawn(tab, "scale", "transform") == ["translate(200 200) rotate(0)"]
 }
+
+test "a pearl's tile is the letter that reaches it first" {
+  tab = open_tab("/")
+  tab.type("Your word", "dreambla")
+  expect letters(tab, ".tiles .on-pearl") == "a" and tab.count(css(".tiles .on-scale")) == 1
+}
+
+test "letters are inside their bends, and dark wherever a draft's paper is under them" {
+  tab = open_tab("/?sheet=doodle")
+  play(tab, "cat")
+  expect drawn(tab, "letter", "x") == ["-13", "13", "-13"]
+  expect drawn(tab, "letter", "y") == ["13", "-13", "13"]
+  expect letters(tab, "#board .on-plain-paper") == ""
+  tab.type("Your word", "ap")
+  expect letters(tab, "#board .on-plain-paper") == "tap"
+}

@@ -66,3 +66,8 @@ test "the description gives the pearls that are left, from the head" {
   expect Picture(Dragon(), "cat", pearls).description()
     == "A dragon of 3 letters, facing south. Pearls lie 3 east; 2 west and 3 north."
 }
+
+test "the frame makes room for a route that's shown" {
+  picture = Picture { ..Picture(Dragon(), "", []), route: [Corner { x: 0, y: 8 }] }
+  expect picture.frame(5) == Frame { x: 50, y: 400, side: 1000 }
+}
