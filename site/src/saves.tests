@@ -1,4 +1,4 @@
-import test_tabs { css, open_blank_tab, open_tab, BrowserTab }
+import test_tabs { css, open_blank_tab, open_tab, wait, BrowserTab }
 import time
 import ./helpers { play, played_letters, score }
 
@@ -59,6 +59,63 @@ test "the daily puzzle goes by the player's own date" {
   tab.visit("/")
   tab.click("Daily")
   expect title(tab) == "Daily {time.date(Clock.now() + offset)}"
+}
+
+// A test's clock starts at 09:00 on 1 March 2027.
+test "the next day's visit opens its own daily, and the old one is still at its address" {
+  tab = open_tab("/")
+  tab.click("Daily")
+  play(tab, "paper")
+  tab.close()
+  wait(24h)
+  later = open_tab("/")
+  expect title(later) == "Daily 2027-03-02" and score(later)[1] == "0 par 5"
+  later.visit("/?sheet=daily-2027-03-01")
+  expect title(later) == "Daily 2027-03-01" and played_letters(later) == "paper"
+}
+
+test "Daily leads from another day's puzzle to today's, and Back returns" {
+  wait(24h)
+  tab = open_tab("/?sheet=daily-2027-03-01")
+  each(tab.click("Daily"), tab.press_in("Daily", "enter"), tab.press_in("Daily", "space"))
+  expect title(tab) == "Daily 2027-03-02"
+  tab.back()
+  expect title(tab) == "Daily 2027-03-01"
+}
+
+test "a daily that's open at midnight stays, and is finished under its own date" {
+  first = open_tab("/")
+  first.click("Daily")
+  play(first, "poodle")
+  first.close()
+  tab = open_tab("/")
+  wait(16h)
+  expect title(tab) == "Daily 2027-03-01"
+  play(tab, "amend feature plank outlaw")
+  expect title(tab) == "Daily 2027-03-01 Best: 5 words" and score(tab)[0] == "7 of 7"
+  tab.click("Daily")
+  expect title(tab) == "Daily 2027-03-02" and score(tab)[1] == "0 par 5"
+  tab.back()
+  expect title(tab) == "Daily 2027-03-01 Best: 5 words"
+}
+
+test "Daily changes nothing when today's is open" {
+  tab = open_tab("/")
+  tab.click("Daily")
+  tab.type("Your word", "pap")
+  tab.click("Daily")
+  expect title(tab) == "Daily 2027-03-01" and tab.value("Your word") == "pap"
+  tab.back()
+  expect title(tab) == "Hatchling 1"
+}
+
+test "a numbered puzzle is still resumed the next day" {
+  tab = open_tab("/?sheet=elder-7")
+  play(tab, "paper")
+  tab.close()
+  wait(24h)
+  later = open_tab("/")
+  expect title(later) == "Elder 7" and played_letters(later) == "paper"
 }
 
 test "a doodle has no pearls, and never ends" {
