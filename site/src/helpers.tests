@@ -18,3 +18,5 @@ pub fn advice(tab: BrowserTab) -> Text { tab.texts(css("#advice")).join("") }
 
 // The figures, as in ["2 of 7", "1 par 5", "0"] for the pearls, the words and the scales.
 pub fn score(tab: BrowserTab) -> List<Text> { tab.texts(css(".score dd")) }
+
+pub fn title(tab: BrowserTab) -> Text { tab.texts(css(".sheet-title h2")).join("") }

@@ -1,10 +1,8 @@
-import test_tabs { css, open_blank_tab, open_tab, wait, BrowserTab }
+import test_tabs { css, open_blank_tab, open_tab, wait }
 import time
-import ./helpers { play, played_letters, score }
+import ./helpers { play, played_letters, score, title }
 
 with test_tabs
-
-fn title(tab: BrowserTab) -> Text { tab.texts(css(".sheet-title h2")).join("") }
 
 test "a first visit, or an address that names no sheet, opens the first puzzle" {
   tab = open_tab(each("/", "/?sheet=wyrm-0"))
@@ -75,11 +73,35 @@ test "the next day's visit opens its own daily, and the old one is still at its 
 }
 
 test "Daily leads from another day's puzzle to today's, and Back returns" {
+  tab = open_blank_tab()
   wait(24h)
-  tab = open_tab("/?sheet=daily-2027-03-01")
+  tab.visit("/?sheet=daily-2027-03-01")
   each(tab.click("Daily"), tab.press_in("Daily", "enter"), tab.press_in("Daily", "space"))
   expect title(tab) == "Daily 2027-03-02"
   tab.back()
+  expect title(tab) == "Daily 2027-03-01"
+}
+
+test "a click in the gap beside Daily chooses nothing" {
+  tab = open_tab("/?sheet=daily-2027-02-28")
+  (row, daily) = (tab.bounding_box(css("[role=tablist]")), tab.bounding_box("Daily"))
+  tab.point_at(css("[role=tablist]"), daily.x - row.x - 5.0, 10.0)
+  tab.pointer_down()
+  tab.pointer_up()
+  expect title(tab) == "Daily 2027-02-28"
+
+  // The tab's own edge is clear of its label.
+  tab.point_at("Daily", 1.0, 1.0)
+  tab.pointer_down()
+  tab.pointer_up()
+  expect title(tab) == "Daily 2027-03-01"
+}
+
+test "the arrow keys lead from another day's puzzle to today's too" {
+  tab = open_tab("/?sheet=daily-2027-02-28")
+  tab.press_in("Daily", "right")
+  expect title(tab) == "Doodle"
+  tab.press("left")
   expect title(tab) == "Daily 2027-03-01"
 }
 

@@ -1,0 +1,89 @@
+import random
+import test_tabs { open_blank_tab, wait, BrowserTab }
+import time
+import ./helpers { play, played_letters, title }
+
+with test_tabs
+
+type Move =
+  | click_daily
+  | enter_daily
+  | click_elder
+  | click_doodle
+  | play_word
+  | sleep
+  | come_back
+  | follow_link
+  | go_back
+
+fn visit(address: Str, zone: Str) -> BrowserTab {
+  tab = open_blank_tab()
+  tab.set_time_zone(zone)
+  tab.visit(address)
+  tab
+}
+
+// The model knows a sheet by its title. `history` has the tab's sheets, with the open one last.
+test "over many days, the page shows the sheet that the player asked for, with its own words" {
+  set_time_limit(120s)
+  (seed, zone, offset) = each((1, "Pacific/Kiritimati", 14h), (2, "Pacific/Honolulu", -10h))
+  var rng = random.new(seed), tab = visit("/", zone)
+  var history: List<Text> = ["Hatchling 1"], last_played = "Hatchling 1"
+  var letters = Map<Text, Text>()
+  for _ in 0..150 {
+    today = "Daily {time.date(Clock.now() + offset)}"
+    before = history[history.size - 1]
+    var chosen = copy before
+    match Move.all[rng.below(Move.all.size)] {
+      :click_daily => {
+        tab.click("Daily")
+        chosen = today
+      }
+      :enter_daily => {
+        tab.press_in("Daily", "enter")
+        chosen = today
+      }
+      :click_elder => {
+        tab.click("Elder")
+        if not before.starts_with("Elder") { chosen = "Elder 1" }
+      }
+      :click_doodle => {
+        tab.click("Doodle")
+        chosen = "Doodle"
+      }
+      :play_word => {
+        // This word runs off along a diagonal, so it never collides or solves a puzzle.
+        play(tab, "banana")
+        letters.get_or_insert(before, "").add("banana")
+        last_played = before
+      }
+      :sleep => wait(17h)
+      :come_back => {
+        tab.close()
+        tab = visit("/", zone)
+        history = [if last_played.starts_with("Daily") { today } else { last_played }]
+      }
+      :follow_link => {
+        date = time.date(Clock.now() + offset + 24h * (rng.below(4) - 2))
+        (key, linked) = if rng.below(3) == 0 {
+          ("elder-7", "Elder 7")
+        } else {
+          ("daily-{date}", "Daily {date}")
+        }
+
+        tab.close()
+        tab = visit("/?sheet={key}", zone)
+        history = [linked]
+      }
+      :go_back => if history.size > 1 {
+        tab.back()
+        _ = history.pop()
+      }
+    }
+
+    if chosen != before { history.push(chosen) }
+    shown = history[history.size - 1]
+    expect title(tab) == shown
+    expect played_letters(tab) == (letters.get(shown) else "")
+  }
+}
