@@ -1,6 +1,6 @@
 // The controls that choose a sheet.
+import browser
 import icons { Icon }
-import locale
 import widgets/tabs
 import ./saves
 import ./setter { Level }
@@ -21,9 +21,16 @@ fn kind_of(sheet: Sheet) -> Kind {
 fn choose(kind: Kind) {
   saves.open(match kind {
     :level(level) => saves.notebook.first_unsolved(level)
-    :daily => :daily(locale.local_date(Clock.now()) else return)
+    :daily => :daily(saves.today() else return)
     :doodle => :doodle
   })
+}
+
+// Daily is selected on any day's puzzle, and Tabs sends no `select` for the selected tab. It stops
+// the click from bubbling too, so this has to capture it. Enter and the space bar also click.
+fn choose_daily_again(clicked: Element?) {
+  is_selected_tab = clicked?.get_attribute("aria-selected") == "true"
+  if is_selected_tab and saves.sheet is :daily(_) { choose(:daily) }
 }
 
 pub view Kinds() {
@@ -33,6 +40,7 @@ pub view Kinds() {
     items={kinds}
     selected={kind_of(saves.sheet)}
     on.select={choose(value)}
+    on.mount={element.on_click(click => choose_daily_again(click.target_element), capture: true)}
   >
     view label(kind) {
       match kind {

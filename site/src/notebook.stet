@@ -1,5 +1,6 @@
 // What's kept in the browser between visits.
 import json { Json }
+import time
 import ./setter { Level }
 import ./sheet { Sheet, first_sheet, last_number }
 
@@ -33,7 +34,21 @@ pub fn Notebook.write(edit self, sheet: Sheet, words: [Text], is_solved: Bool) {
   @last_played = sheet.key()
 }
 
-pub fn Notebook.last_sheet(self) -> Sheet { Sheet.from_key(@last_played) else first_sheet }
+// The sheet for a visit whose address names none. `today` is none if the browser can't tell.
+pub fn Notebook.sheet_to_resume(self, today: time.Date?) -> Sheet {
+  spec played = Sheet.from_key(@last_played)
+  claim match (played, today) {
+    (some(:daily(_)), some(date)) => result == Sheet.daily(date)
+    (some(sheet), _) => result == sheet
+    (none, _) => result == first_sheet
+  }
+
+  // Nobody who comes back is handed another day's puzzle.
+  claim if result is :daily(date) { today is none or today == date }
+
+  last = Sheet.from_key(@last_played) else first_sheet
+  if last is :daily(_) and today is some(date) { :daily(date) } else { last }
+}
 
 pub fn Notebook.first_unsolved(self, level: Level) -> Sheet {
   for number in 1..last_number {
