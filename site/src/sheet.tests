@@ -1,3 +1,7 @@
+import codec
+import sha256 { sha256 }
+import ./lexicon { everyday_words }
+
 test "a numbered sheet is found again by its key" (level: Level, number: Number) {
   sheet = Sheet.numbered(level, number)
   expect Sheet.from_key(sheet.key()) == sheet
@@ -29,6 +33,28 @@ fn route_of(key: Str) -> List<Text>? { Sheet.from_key(key)?.puzzle()?.route.word
 test "a key keeps its puzzle" {
   expect route_of("hatchling-1")?.join(" ") == "dreamer find unite"
   expect route_of("drake-1")?.join(" ") == "verb equip kiosk notice justify"
+  expect route_of("elder-3")?.join(" ") == "plug borrow aurora fuse adult emit dare trough"
+  expect route_of("daily-2027-03-02")?.join(" ") == "emblem avoid nosy unearth acid"
+}
+
+fn fingerprint(lines: [Text]) -> Text { codec.hex(sha256(lines.join("\n"))[..8]) }
+
+test "the words that routes are drawn from never change" {
+  expect fingerprint(everyday_words) == "a9b6ab98742f5ad6"
+}
+
+test "a month of each kind of sheet keeps its solutions and pearls" {
+  set_time_limit(120s)
+  var lines = List<Text>()
+  for start in ["hatchling-", "drake-", "elder-", "daily-2027-03-"] {
+    for n in 1..=31 {
+      puzzle = Sheet.from_key("{start}{n.zero_pad(2)}")?.puzzle() else panic("there's no puzzle")
+      lines.push(puzzle.route.words.join(" "))
+      lines.extend(puzzle.pearls.map(pearl => "{pearl.x},{pearl.y}"))
+    }
+  }
+
+  expect fingerprint(lines) == "5f6fbcf8c4c242da"
 }
 
 test "each day has a puzzle of its own" {
