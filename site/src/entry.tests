@@ -1,5 +1,5 @@
 import test_tabs { css, open_tab }
-import ./helpers { advice, letters, play, played_letters }
+import ./helpers { advice, letters, play, played_letters, score }
 
 with test_tabs
 
@@ -56,6 +56,22 @@ test "a word that isn't listed is refused, and Escape clears it" {
   tab.press("escape")
   expect tab.value("Your word") == ""
     and advice(tab) == "Steer through every pearl, in as few words as you can."
+}
+
+test "everyday words are taken, with their endings" {
+  (word, size) = each(("man", 3), ("lads", 4), ("birth", 5), ("rigged", 6), ("national", 8))
+  tab = open_tab("/?sheet=doodle")
+  play(tab, word)
+  expect played_letters(tab) == word and score(tab)[0] == "{size}"
+}
+
+test "a misspelled ending is refused, and so is an everyday word that collides" {
+  tab = open_tab("/?sheet=doodle")
+  play(tab, "riged")
+  expect advice(tab) == "Refused. RIGED isn't in the word list."
+  play(tab, "government")
+  expect played_letters(tab) == "" and letters(tab, ".tiles .offending") == "t"
+  expect advice(tab) == "Refused. The T would land on a corner that holds O."
 }
 
 test "capitals are accepted, and other characters are dropped" {

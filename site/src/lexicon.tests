@@ -15,6 +15,27 @@ test "stems are listed with their endings" {
   expect is_listed(each("dragon", "dragons", "folded", "coiling", "wove", "tiniest", "a"))
 }
 
+fn unlisted(words: Str) -> List<Text> {
+  words.words().list().filter(word => not is_listed(word)).map(word => Text(word))
+}
+
+test "the words that a player missed are listed, in each of their forms" {
+  words = """
+    man mans manned manning men ark arks bib bibs cog cogs cop cops copped copping din dins dinned
+    dinning ego egos fad fads fib fibs fibbed fibbing fir firs flu gag gags gagged gagging gel gels
+    gelled gelling gig gigs gigged gigging hem hems hemmed hemming hoe hoes hoed hoeing ion ions keg
+    kegs lad lads lag lags lagged lagging mob mobs mobbed mobbing nib nibs oaf oafs par pars parred
+    parring pew pews pug pugs rig rigs rigged rigging rum rums rut ruts rutted rutting spa spas sty
+    sties tee tees teed teeing vat vats wok woks logo logos poll polls polled polling sake sakes
+    ward wards warded warding aria arias audio audit audits audited auditing birth births birthed
+    birthing buyer buyers debut debuts debuted debuting fraud frauds lease leases leased leasing
+    maker makers scope scopes scoped scoping suite suites theft thefts research researches
+    researched researching national nationals political government governments environment
+    environments especially
+    """
+  expect unlisted(words) == []
+}
+
 test "other text isn't listed" {
   expect not is_listed(each("", "drago", "Dragon", "dragonz", "runned", "zzz", "a a"))
 }
