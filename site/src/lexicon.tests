@@ -36,6 +36,45 @@ test "the words that a player missed are listed, in each of their forms" {
   expect unlisted(words) == []
 }
 
+// This was written apart from the stems. Keep it so, and don't make either from the other.
+const common_words: Str = embed "samples/common_words.txt"
+
+test "the common words of English are listed, the short ones most of all" {
+  expect common_words.words().list().size > 2000
+  expect unlisted(common_words) == []
+}
+
+test "an irregular word is listed with the rest of its family" {
+  words = """
+    child children crisis crises foot feet gentleman gentlemen goose geese half halves knife knives
+    leaf leaves life lives loaf loaves mouse mice ox oxen person people self selves shelf shelves
+    thief thieves tooth teeth wife wives wolf wolves woman women be am is are was were been being do
+    does did done have has had having bite bit bitten draw drew drawn forbid forbade forbidden
+    forgive forgave forgiven lie lying lay lain mow mown overtake overtook overtaken prove proven
+    redo redid redone repay repaid rewrite rewrote rewritten sow sown undergo underwent undergone
+    withdraw withdrew withdrawn
+    """
+  expect unlisted(words) == []
+}
+
+test "an ending that's easy to misspell is listed only as it should be" {
+  right = """
+    allotted audited compelled conferred deferring deterred embedded emitted emitting excelled
+    expelled formatted incurred inferred inputting kidnapped limited mimicking offsetting panicked
+    propelled quipped quizzes rebelled recurring repelled rerunning resetting singeing transferred
+    transmitted unpinned unplugged whizzes heroes outdoes potatoes redoes undergoes vetoes logos
+    stomachs epochs
+    """
+  wrong = """
+    alloted auditted compeled confered debutted defering detered embeded exceled expeled formated
+    geled hoing incured infered inputing limitted mimicing offseting paniced propeled quiped quizes
+    rebeled recuring repeled reruning reseting riged transfered transmited unpined unpluged whizes
+    heros outdos potatos redos undergos vetos logoes stomaches epoches stys childs gentlemans womans
+    """
+  expect unlisted(right) == []
+  expect wrong.words().list().filter(word => is_listed(word)) == []
+}
+
 test "other text isn't listed" {
   expect not is_listed(each("", "drago", "Dragon", "dragonz", "runned", "zzz", "a a"))
 }
