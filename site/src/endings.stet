@@ -2,11 +2,13 @@
 
 // These double their last letter, although they have more than one vowel.
 const doubling_stems =
-  "admit begin commit control equip forbid forget occur omit outrun overlap patrol permit prefer "
-    + "program quit refer regret squat submit unwrap unzip upset zigzag"
+  "admit allot begin commit compel confer control debug defer deter embed equip excel expel "
+    + "forbid forget format incur infer input kidnap occur offset omit outrun overlap patrol "
+    + "permit prefer program propel quip quit rebel recap recur refer regret repel rerun reset "
+    + "squat submit transfer transmit unpin unplug unwrap unzip upset zigzag"
 
 // These end in O, and take "es" where most such words take "s".
-const o_stems = "do echo go undo"
+const o_stems = "do echo go outdo redo undergo undo veto"
 
 fn is_vowel(letter: u8) -> Bool { "aeiou".bytes.has(letter) }
 

@@ -1,11 +1,19 @@
 // The built-in word list. The files in words/ hold stems, sorted by the endings that they take.
 import ./endings { with_e_ending, with_ing, with_s }
 
+// Puzzles are drawn from these stems, so one more or fewer could change them all.
 const nouns: Str = embed "words/nouns.txt"
 const verbs: Str = embed "words/verbs.txt"
 const irregular_verbs: Str = embed "words/irregular_verbs.txt"
 const adjectives: Str = embed "words/adjectives.txt"
 const others: Str = embed "words/others.txt"
+
+// New words go in these. They're played like the rest, but no route uses them.
+const added_nouns: Str = embed "words/added/nouns.txt"
+const added_verbs: Str = embed "words/added/verbs.txt"
+const added_irregular_verbs: Str = embed "words/added/irregular_verbs.txt"
+const added_adjectives: Str = embed "words/added/adjectives.txt"
+const added_others: Str = embed "words/added/others.txt"
 
 // Every word that may be played, in alphabetical order.
 pub const all_words: List<Text> = build_list()
@@ -27,11 +35,16 @@ fn in_order(words: [Text]) -> List<Text> {
 }
 
 fn build_list() -> List<Text> {
-  var words = [nouns, verbs, irregular_verbs, adjectives, others].flat_map(stems)
-  for stem in [nouns, verbs, irregular_verbs].flat_map(stems) { words.push(with_s(stem)) }
-  for stem in [verbs, irregular_verbs].flat_map(stems) { words.push(with_ing(stem)) }
-  for stem in stems(verbs) { words.push(with_e_ending(stem, "ed")) }
-  for stem in stems(adjectives) {
+  every_noun = [nouns, added_nouns].flat_map(stems)
+  regular_verbs = [verbs, added_verbs].flat_map(stems)
+  every_verb = regular_verbs + [irregular_verbs, added_irregular_verbs].flat_map(stems)
+  every_adjective = [adjectives, added_adjectives].flat_map(stems)
+
+  var words = every_noun + every_verb + every_adjective + [others, added_others].flat_map(stems)
+  for stem in every_noun + every_verb { words.push(with_s(stem)) }
+  for stem in every_verb { words.push(with_ing(stem)) }
+  for stem in regular_verbs { words.push(with_e_ending(stem, "ed")) }
+  for stem in every_adjective {
     words.extend([with_e_ending(stem, "er"), with_e_ending(stem, "est")])
   }
 

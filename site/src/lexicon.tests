@@ -75,6 +75,11 @@ test "an ending that's easy to misspell is listed only as it should be" {
   expect wrong.words().list().filter(word => is_listed(word)) == []
 }
 
+// A saved dragon is cut short at its first unlisted word, and the game has suggested these.
+test "three misspellings stay listed, since saved games may hold them" {
+  expect is_listed(each("emited", "emiting", "yeomans"))
+}
+
 test "other text isn't listed" {
   expect not is_listed(each("", "drago", "Dragon", "dragonz", "runned", "zzz", "a a"))
 }

@@ -19,7 +19,7 @@ test "a word that collides is offered others that earn a scale there" {
   [(_, words)] = offered(["paper"], "flame") else panic("expected one group")
 
   // That path meets the E of "paper", and then its A.
-  expect words.size == 2 and words.all(word => word[2] == 'e' and word[4] == 'a')
+  expect words.size == 8 and words.all(word => word[2] == 'e' and word[4] == 'a')
 }
 
 test "nothing is offered to a dragon that's boxed in" {

@@ -28,8 +28,8 @@ test "other keys name no sheet" {
 
 fn route_of(key: Str) -> List<Text>? { Sheet.from_key(key)?.puzzle()?.route.words }
 
-// Saved games and shared links rely on this. A change to the stems in words/, or to the setter,
-// gives every key a different puzzle.
+// Saved games and shared links rely on this. A change to the setter, or to the stems that aren't in
+// words/added/, gives every key a different puzzle.
 test "a key keeps its puzzle" {
   expect route_of("hatchling-1")?.join(" ") == "dreamer find unite"
   expect route_of("drake-1")?.join(" ") == "verb equip kiosk notice justify"
