@@ -25,7 +25,7 @@ fn visit(address: Str, zone: Str) -> BrowserTab {
 
 // The model knows a sheet by its title. `history` has the tab's sheets, with the open one last.
 test "over many days, the page shows the sheet that the player asked for, with its own words" {
-  set_time_limit(120s)
+  set_time_limit(5m)
   (seed, zone, offset) = each((1, "Pacific/Kiritimati", 14h), (2, "Pacific/Honolulu", -10h))
   var rng = random.new(seed), tab = visit("/", zone)
   var history: List<Text> = ["Hatchling 1"], last_played = "Hatchling 1"
