@@ -1,4 +1,8 @@
+import codec
+import sha256 { sha256 }
 import test_tabs { BrowserTab, css }
+
+pub fn fingerprint(lines: [Text]) -> Text { codec.hex(sha256(lines.join("\n"))[..8]) }
 
 pub fn play(tab: BrowserTab, words: Str) {
   for word in words.words() {

@@ -1,3 +1,5 @@
+import ./helpers { fingerprint }
+
 test "the list is in order, with no repeats, and has only the letters a to z" {
   expect all_words.size > 10_000
   for i in 1..all_words.size { expect all_words[i - 1] < all_words[i] }
@@ -73,6 +75,54 @@ test "an ending that's easy to misspell is listed only as it should be" {
     """
   expect unlisted(right) == []
   expect wrong.words().list().filter(word => is_listed(word)) == []
+}
+
+// The 21,978 words that the list had on 8 January 2027, counted and fingerprinted by first letter.
+// Saved games may hold any of them, so never change these figures.
+const pinned: List<(Str, Int, Str)> = [
+  ("a", 1130, "c8ee845301659d90"),
+  ("b", 1347, "a2b410bb09c4b694"),
+  ("c", 2060, "2fed90df0392a696"),
+  ("d", 1320, "bf950c2edde2925a"),
+  ("e", 853, "9fb4dc3363447139"),
+  ("f", 1090, "cafcac42900a3375"),
+  ("g", 785, "dee4ad82ca8794f4"),
+  ("h", 747, "3c7b6ba7fa9d22a3"),
+  ("i", 623, "2a7645f33e343d3a"),
+  ("j", 232, "70750b1600190e0b"),
+  ("k", 160, "4993014e710cbc25"),
+  ("l", 746, "f9fbc0dc51202f65"),
+  ("m", 996, "7aefef7fe5ae6dba"),
+  ("n", 387, "2d0f50b1bb9c23f7"),
+  ("o", 476, "7c9675d6a030ca15"),
+  ("p", 1673, "91f06c835b3fdc45"),
+  ("q", 126, "362957515a77a616"),
+  ("r", 1349, "d13a0696d5968193"),
+  ("s", 2983, "6a300db065962b42"),
+  ("t", 1279, "6f7df01cbdd28578"),
+  ("u", 338, "f74db8bd489167d9"),
+  ("v", 338, "544d9919bd113990"),
+  ("w", 773, "eb26f0cffc2541e8"),
+  ("x", 3, "e1d51410984656ec"),
+  ("y", 110, "b9a7af3bdaf2a301"),
+  ("z", 54, "1c6ac1172bf5e882"),
+]
+
+// Each word that has joined the list since then, in every form. This file only grows.
+const later_words: Str = embed "samples/later_words.txt"
+
+// Too few words means that one has left, by its stem or by a change to the endings. Too many means
+// that a new one is missing from later_words.txt.
+test "no word ever leaves the list" {
+  later = Set.of(stems(later_words))
+  earlier = all_words.filter(word => not later.has(word))
+  for (letter, count, print) in pinned {
+    words = earlier.filter(word => word.starts_with(letter))
+    expect "{letter}: {words.size} words, {fingerprint(words)}"
+      == "{letter}: {count} words, {print}"
+  }
+
+  expect unlisted(later_words) == []
 }
 
 // A saved dragon is cut short at its first unlisted word, and the game has suggested these.

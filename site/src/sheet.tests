@@ -1,5 +1,4 @@
-import codec
-import sha256 { sha256 }
+import ./helpers { fingerprint }
 import ./lexicon { everyday_words }
 
 test "a numbered sheet is found again by its key" (level: Level, number: Number) {
@@ -36,8 +35,6 @@ test "a key keeps its puzzle" {
   expect route_of("elder-3")?.join(" ") == "plug borrow aurora fuse adult emit dare trough"
   expect route_of("daily-2027-03-02")?.join(" ") == "emblem avoid nosy unearth acid"
 }
-
-fn fingerprint(lines: [Text]) -> Text { codec.hex(sha256(lines.join("\n"))[..8]) }
 
 test "the words that routes are drawn from never change" {
   expect fingerprint(everyday_words) == "a9b6ab98742f5ad6"
