@@ -78,7 +78,7 @@ fn before_typing(dragon: Dragon, pearls: [Corner]) -> Advice {
   Advice { text: "Steer through every pearl, in as few words as you can." }
 }
 
-fn is_boxed_in(dragon: Dragon) -> Bool { not all_words.any(word => dragon.accepts(word)) }
+fn is_boxed_in(dragon: Dragon) -> Bool { not all_words().any(word => dragon.accepts(word)) }
 
 pub fn against_par(words: Int, par: Int) -> Text {
   if words == par { return "right on par" }

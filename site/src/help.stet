@@ -60,6 +60,6 @@ view Tips() {
     <li>
       "Sketch a path with any letters, such as ABBAB, to see real words that fold the same way."
     </li>
-    <li>"The list has {all_words.size.with_commas()} words. Enter or a space plays one."</li>
+    <li>"The list has {all_words().size.with_commas()} words. Enter or a space plays one."</li>
   </ul>
 }

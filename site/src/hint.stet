@@ -28,7 +28,7 @@ pub fn hint(puzzle: Puzzle, dragon: Dragon) -> Text? {
 // One word for each of the paths that look best as the crow flies.
 fn shortlist(puzzle: Puzzle, dragon: Dragon) -> List<Text> {
   var paths = Map<List<Bool>, Text>()
-  for word in all_words {
+  for word in all_words() {
     path = word.bytes.map(letter => turn_for(letter) == :left)
     if not paths.has(path) and dragon.accepts(word) { paths[path] = word }
   }

@@ -1,5 +1,6 @@
 // The built-in word list. The files in words/ hold stems, sorted by the endings that they take.
 import ./endings { with_e_ending, with_ing, with_s }
+import ./word_list { WordList }
 
 // Puzzles are drawn from these stems, so one more or fewer could change them all.
 const nouns: Str = embed "words/nouns.txt"
@@ -15,26 +16,20 @@ const added_irregular_verbs: Str = embed "words/added/irregular_verbs.txt"
 const added_adjectives: Str = embed "words/added/adjectives.txt"
 const added_others: Str = embed "words/added/others.txt"
 
+// A second constant for its words would put them in the download twice.
+const lexicon: WordList = build_list()
+
 // Every word that may be played, in alphabetical order.
-pub const all_words: List<Text> = build_list()
+pub fn all_words() -> [Text] { lexicon.words }
 
 // Plain words of a middling length, from which the program spells its own routes.
-pub const everyday_words: List<Text> = in_order(
+pub const everyday_words: List<Text> = WordList(
   [nouns, verbs, irregular_verbs, adjectives].flat_map(stems).filter(word => 4 <= word.size <= 7)
-)
+).words
 
 fn stems(file: Str) -> List<Text> { file.words().list().map(word => Text(word)) }
 
-fn in_order(words: [Text]) -> List<Text> {
-  var distinct = List<Text>()
-  for word in words.sorted() {
-    if distinct.last() != word { distinct.push(word) }
-  }
-
-  distinct
-}
-
-fn build_list() -> List<Text> {
+fn build_list() -> WordList {
   every_noun = [nouns, added_nouns].flat_map(stems)
   regular_verbs = [verbs, added_verbs].flat_map(stems)
   every_verb = regular_verbs + [irregular_verbs, added_irregular_verbs].flat_map(stems)
@@ -48,14 +43,17 @@ fn build_list() -> List<Text> {
     words.extend([with_e_ending(stem, "er"), with_e_ending(stem, "est")])
   }
 
-  in_order(words)
+  WordList(words)
 }
 
 pub fn is_listed(word: Str) -> Bool {
-  all_words.get(all_words.partition_point(listed => listed < word)) == word
+  claim result == (any listed in all_words() { listed == word })
+
+  lexicon.has(word)
 }
 
 pub fn starting_with(prefix: Str) -> [Text] {
-  rest = all_words[all_words.partition_point(listed => listed < prefix)..]
-  rest[..rest.partition_point(listed => listed.starts_with(prefix))]
+  claim result == all_words().filter(word => word.starts_with(prefix))
+
+  lexicon.starting_with(prefix)
 }

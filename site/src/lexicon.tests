@@ -1,15 +1,15 @@
 import ./helpers { fingerprint }
 
 test "the list is in order, with no repeats, and has only the letters a to z" {
-  expect all_words.size > 10_000
-  for i in 1..all_words.size { expect all_words[i - 1] < all_words[i] }
-  for word in all_words {
+  expect all_words().size > 10_000
+  for i in 1..all_words().size { expect all_words()[i - 1] < all_words()[i] }
+  for word in all_words() {
     expect not word.is_empty() and word.bytes.all(it => it is 'a'..='z')
   }
 }
 
 test "every word of the list is found" {
-  expect all_words.all(word => is_listed(word))
+  expect all_words().all(word => is_listed(word))
   expect everyday_words.all(word => is_listed(word))
 }
 
@@ -115,7 +115,7 @@ const later_words: Str = embed "samples/later_words.txt"
 // that a new one is missing from later_words.txt.
 test "no word ever leaves the list" {
   later = Set.of(stems(later_words))
-  earlier = all_words.filter(word => not later.has(word))
+  earlier = all_words().filter(word => not later.has(word))
   for (letter, count, print) in pinned {
     words = earlier.filter(word => word.starts_with(letter))
     expect "{letter}: {words.size} words, {fingerprint(words)}"
@@ -136,5 +136,5 @@ test "other text isn't listed" {
 
 test "a prefix finds just the words that start with it" {
   prefix = each("", "a", "drago", "dragon", "qx", "zoo", "zzz")
-  expect starting_with(prefix) == all_words.filter(word => word.starts_with(prefix))
+  expect starting_with(prefix) == all_words().filter(word => word.starts_with(prefix))
 }

@@ -41,7 +41,7 @@ fn completions(dragon: Dragon, draft: Str) -> List<Text> {
 // The draft needn't be a word, so a path can be sketched with any letters, such as "abbab".
 fn lookalikes(dragon: Dragon, draft: Str) -> List<Text> {
   alike =
-    all_words.filter(word => starts_by_folding_like(word, draft) and not word.starts_with(draft))
+    all_words().filter(word => starts_by_folding_like(word, draft) and not word.starts_with(draft))
   first_fitting(dragon, draft, alike.sorted_by(word => word.size))
 }
 
