@@ -9,6 +9,9 @@ pub table Heading | dx: Int | dy: Int {
   west            | -1      | 0
 }
 
+// A step goes along one edge of the grid.
+claim every heading: Heading { heading.dx.abs() + heading.dy.abs() == 1 }
+
 pub type Turn = left | right
 
 pub fn Heading.turned(self, turn: Turn) -> Heading {

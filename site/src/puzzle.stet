@@ -29,7 +29,11 @@ pub fn Puzzle.new(take route: Dragon, places: [Size]) -> Puzzle {
 }
 
 // The number of words to match or beat.
-pub fn Puzzle.par(self) -> Int { @route.words.size }
+pub fn Puzzle.par(self) -> Int {
+  claim result == @route.words.size and result >= 1
+
+  @route.words.size
+}
 
 pub fn Puzzle.pearls_left(self, strip: Strip) -> List<Corner> {
   claim result == @pearls.filter(pearl => every fold in strip.folds { fold.at != pearl })

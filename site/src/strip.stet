@@ -70,9 +70,22 @@ pub fn Strip.head(self) -> Corner { @folds.last()?.at else tail }
 pub fn Strip.heading(self) -> Heading { @folds.last()?.leaving else first_heading }
 
 // The next letter lands here, whichever letter it is.
-pub fn Strip.ahead(self) -> Corner { @head().step(@heading()) }
+pub fn Strip.ahead(self) -> Corner {
+  claim match @folds.last() {
+    some(last) =>
+      result.x == last.at.x + last.leaving.dx and result.y == last.at.y + last.leaving.dy
+    none => result.x == 1 and result.y == 0
+  }
+
+  @head().step(@heading())
+}
 
 pub fn Strip.letter_at(self, corner: Corner) -> u8? {
+  claim (result is none) == (every fold in @folds { fold.at != corner })
+  claim every fold in @folds {
+    if fold.at == corner { result == fold.letter }
+  }
+
   @folds.first_where(fold => fold.at == corner)?.letter
 }
 
@@ -80,7 +93,35 @@ pub fn Strip.faces_itself(self) -> Bool { @ahead() == tail or @letter_at(@ahead(
 
 pub fn Strip.corners(self) -> List<Corner> { @folds.map(fold => fold.at) }
 
-pub fn Strip.scales(self) -> Int { @folds.count(fold => fold.is_scale) }
+pub fn Strip.scales(self) -> Int {
+  // Each letter either reaches a new corner or earns one scale.
+  claim result == @folds.size - Set.of(@folds.map(fold => fold.at)).size
+
+  proof first_visits_count_the_corners(self, Set.of(@folds.map(fold => fold.at)))
+  @folds.count(fold => fold.is_scale)
+}
+
+proof fn first_visits_count_the_corners(strip: Strip, corners: Set<Corner>) {
+  require every corner: Corner {
+    corners.has(corner) == (any fold in strip.folds { fold.at == corner })
+  }
+
+  claim strip.folds.count(fold => not fold.is_scale) == corners.size
+
+  firsts = strip.folds.filter(fold => not fold.is_scale)
+  prove firsts.all_distinct(fold => fold.at)
+  prove every corner in corners {
+    any fold in firsts { fold.at == corner }
+  } by {
+    if strip.folds.find_where(fold => fold.at == corner) is some(i) {
+      prove not strip.folds[i].is_scale
+      prove firsts.has(strip.folds[i])
+    }
+  }
+
+  pigeonhole(firsts, fold => fold.at, corners.keys())
+  pigeonhole(corners.keys(), corner => corner, firsts.map(fold => fold.at))
+}
 
 // Whether the next corner is the tail, or has some other letter.
 pub spec fn would_collide(strip: Strip, letter: u8) -> Bool {
@@ -125,6 +166,7 @@ pub fn Strip.push(edit self, letter: u8) -> Bool {
     @folds.size == old @folds.size + 1 and @folds[old @folds.size].letter == letter
   }
 
+  claim if result { @folds[old @folds.size].at == old @ahead() }
   claim @folds[..old @folds.size] == old @folds
 
   if not @has_room_for(letter) { return false }
