@@ -1,6 +1,6 @@
 // A dragon is a strip that's made of whole words from the list.
 import ./lexicon { is_listed }
-import ./strip { Strip, would_collide }
+import ./strip { Strip, same_letters_same_path, would_collide }
 
 // A collision holds the position of the offending letter in its word.
 pub type Refusal = collides(at: Size) | unlisted
@@ -29,8 +29,20 @@ pub fn Dragon.try_out(self, word: Str) -> Trial {
     none => fitted == word.size and is_listed(word)
   }
 
+  // A word is never refused where any other dragon has it.
+  claim every whole: Dragon {
+    if goes_on_with(whole, self, word) { result.refusal is none }
+  }
+
   var strip = @strip
-  if strip.spell(word) is some(at) { return Trial { strip, refusal: :collides(at) } }
+  if strip.spell(word) is some(at) {
+    prove every whole: Dragon { not goes_on_with(whole, self, word) } by {
+      if goes_on_with(whole, self, word) { the_next_letter_fits(whole, self, word, strip, at) }
+    }
+
+    return Trial { strip, refusal: :collides(at) }
+  }
+
   Trial { strip, refusal: if is_listed(word) { none } else { :unlisted } }
 }
 
@@ -47,6 +59,9 @@ pub fn Dragon.add(edit self, word: Str) -> Refusal? {
   claim result == (old self).try_out(word).refusal
   claim if result is none { @words == old @words + [word] } else { identical(self, old self) }
   claim @strip.folds[..old @strip.folds.size] == old @strip.folds
+  claim every whole: Dragon {
+    if goes_on_with(whole, old self, word) { result is none }
+  }
 
   Trial { strip, refusal } = @try_out(word)
   if refusal is none {
@@ -60,11 +75,47 @@ pub fn Dragon.add(edit self, word: Str) -> Refusal? {
 // Grows a dragon from these words, and stops at the first that's refused.
 pub fn Dragon.from_words(words: [Text]) -> Dragon {
   claim result.words.size <= words.size and result.words == words[..result.words.size]
+  claim if words.get(result.words.size) is some(next) { result.try_out(next).refusal is not none }
+
+  // If any dragon begins with these words, none of them is lost.
+  claim every whole: Dragon {
+    if words.is_prefix_of(whole.words) { result.words == words }
+  }
 
   var dragon = Dragon()
-  for word in words {
+  for at, word in words {
+    invariant dragon.words == words[..at]
+
     if dragon.add(word) is not none { break }
   }
 
   dragon
+}
+
+// Whether `whole` has the words of `part`, and then this one.
+pub spec fn goes_on_with(whole: Dragon, part: Dragon, word: Str) -> Bool {
+  played = part.words.size
+  played < whole.words.size and whole.words[..played] == part.words and whole.words[played] == word
+}
+
+// `tried` is the shorter dragon's strip, with some of the word's letters. It lies along the longer
+// dragon's path, so there's room for the next.
+proof fn the_next_letter_fits(whole: Dragon, part: Dragon, word: Str, tried: Strip, at: Size) {
+  spec start = part.strip.folds.size
+
+  require goes_on_with(whole, part, word) and at < word.size
+  require tried.folds.size == start + at and tried.folds[..start] == part.strip.folds
+  require every i in 0..at { tried.folds[start + i].letter == word[i] }
+
+  claim not would_collide(tried, word[at])
+
+  rest = whole.words[part.words.size + 1..]
+  prove whole.words == part.words + [whole.words[part.words.size]] + rest
+  prove spelling(whole.words) == spelling(part.words) + word.bytes + spelling(rest)
+  prove start == spelling(part.words).size and start + word.size <= whole.strip.folds.size
+  prove every i in 0..start { whole.strip.folds[i].letter == part.strip.folds[i].letter }
+  prove every i in 0..word.size { whole.strip.folds[start + i].letter == word[i] }
+  same_letters_same_path(tried, whole.strip, start + at)
+  prove whole.strip.folds[start + at].letter == word[at]
+  prove whole.strip.folds[start + at].at == tried.ahead()
 }

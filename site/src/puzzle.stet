@@ -1,5 +1,5 @@
 // A puzzle is a scattering of pearls, with the route that they were placed along.
-import ./dragon { Dragon, spelling }
+import ./dragon { Dragon, goes_on_with }
 import ./grid { Corner }
 import ./strip { Strip, same_letters_same_path }
 
@@ -58,13 +58,7 @@ pub proof fn the_route_is_never_refused(puzzle: Puzzle, dragon: Dragon) {
 
   claim dragon.try_out(puzzle.route.words[played]).refusal is none
 
-  route = puzzle.route
-  word = route.words[played]
-  trial = dragon.try_out(word)
-  prove route.words == dragon.words + [word] + route.words[played + 1..]
-  prove spelling(route.words)
-    == spelling(dragon.words) + word.bytes + spelling(route.words[played + 1..])
-  same_letters_same_path(trial.strip, route.strip, trial.strip.folds.size)
+  prove goes_on_with(puzzle.route, dragon, puzzle.route.words[played])
 }
 
 pub proof fn the_route_gathers_every_pearl(puzzle: Puzzle, dragon: Dragon) {
