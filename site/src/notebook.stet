@@ -2,7 +2,7 @@
 import json { Json }
 import time
 import ./setter { Level }
-import ./sheet { Sheet, first_sheet, last_number }
+import ./sheet { Number, Sheet, a_key_names_its_sheet, first_sheet, last_number, no_two_sheets_share_a_key }
 
 // Only the words are saved. The dragon is grown from them again, so it always keeps the rules.
 pub data Progress { words: List<Text> = [], fewest_words: Int? = none }
@@ -12,11 +12,20 @@ pub data Notebook { sheets: Map<Text, Progress> = Map(), last_played: Text = "" 
 Notebook is Json
 
 pub fn Notebook.progress(self, sheet: Sheet) -> Progress {
+  claim match @sheets.get(sheet.key()) {
+    some(saved) => result == saved
+    none => result.words.is_empty() and result.fewest_words is none
+  }
+
   @sheets.get(sheet.key()) else Progress {}
 }
 
 // The fewest words that the sheet was ever solved in.
-pub fn Notebook.best(self, sheet: Sheet) -> Int? { @progress(sheet).fewest_words }
+pub fn Notebook.best(self, sheet: Sheet) -> Int? {
+  claim result == @sheets.get(sheet.key())?.fewest_words
+
+  @progress(sheet).fewest_words
+}
 
 pub fn Notebook.write(edit self, sheet: Sheet, words: [Text], is_solved: Bool) {
   spec before = old @best(sheet)
@@ -27,6 +36,15 @@ pub fn Notebook.write(edit self, sheet: Sheet, words: [Text], is_solved: Bool) {
   claim @best(sheet)
     == if is_solved { some(min(before else words.size, words.size)) } else { before }
   claim every key, progress in old @sheets { key == sheet.key() or @sheets.get(key) == progress }
+
+  // No other sheet gains or loses a word or a best result, even one that was never played.
+  claim every other: Sheet { other == sheet or @progress(other) == old @progress(other) }
+  claim Sheet.from_key(@last_played) == sheet
+
+  proof a_key_names_its_sheet(sheet)
+  prove every other: Sheet { other == sheet or other.key() != sheet.key() } by {
+    no_two_sheets_share_a_key(other, sheet)
+  }
 
   best = @best(sheet)
   fewest_words = if is_solved { some(min(best else words.size, words.size)) } else { best }
@@ -51,6 +69,10 @@ pub fn Notebook.sheet_to_resume(self, today: time.Date?) -> Sheet {
 }
 
 pub fn Notebook.first_unsolved(self, level: Level) -> Sheet {
+  claim result is :numbered(its_level, found) and its_level == level
+    and (found == last_number or @best(result) is none)
+    and (every earlier: Number { earlier >= found or @best(:numbered(level, earlier)) is not none })
+
   for number in 1..last_number {
     sheet = Sheet.numbered(level, number)
     if @best(sheet) is none { return sheet }

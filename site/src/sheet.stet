@@ -28,6 +28,16 @@ pub fn Sheet.from_key(key: Str) -> Sheet? {
   }
 }
 
+// So a link opens the sheet that it was made from.
+pub proof fn a_key_names_its_sheet(sheet: Sheet) { claim Sheet.from_key(sheet.key()) == sheet }
+
+pub proof fn no_two_sheets_share_a_key(a: Sheet, b: Sheet) {
+  claim if a.key() == b.key() { a == b }
+
+  a_key_names_its_sheet(a)
+  a_key_names_its_sheet(b)
+}
+
 pub fn Sheet.title(self) -> Text {
   match self {
     :numbered(level, number) => "{level.title} {number}"
@@ -48,6 +58,14 @@ pub fn Sheet.puzzle(self) -> Puzzle? {
 
 // The puzzle that's `step` further along in the same level, if there is one.
 pub fn Sheet.neighbor(self, step: Int) -> Sheet? {
+  claim match self {
+    :numbered(level, number) if 1 <= number + step <= last_number => result
+        is some(:numbered(its_level, its_number))
+      and its_level == level
+      and its_number == number + step
+    else => result is none
+  }
+
   :numbered(level, number) = self else return none
   :numbered(level, try Number.of(number + step))
 }

@@ -11,6 +11,15 @@ test "the other sheets are too" {
   expect Sheet.from_key(key)?.key() == key
 }
 
+// Saved games are filed under these, so a key that only read back wouldn't do.
+test "a sheet's key is spelled as it always was" {
+  expect Level.all.map(level => Sheet.numbered(level, 7).key())
+    == ["hatchling-7", "drake-7", "elder-7"]
+  expect Sheet.numbered(:drake, last_number).key() == "drake-9999"
+  expect Sheet.daily(time.Date { year: 2027, month: 1, day: 8 }).key() == "daily-2027-01-08"
+  expect Sheet.doodle.key() == "doodle"
+}
+
 test "other keys name no sheet" {
   key = each(
     "",
