@@ -92,6 +92,15 @@ pub fn Dragon.from_words(words: [Text]) -> Dragon {
   dragon
 }
 
+// Only the words are saved, and they're enough to bring back every pearl and scale.
+pub proof fn same_words_same_path(a: Dragon, b: Dragon) {
+  require a.words == b.words
+  claim a.strip.folds.size == b.strip.folds.size
+  claim every i in 0..a.strip.folds.size { a.strip.folds[i].at == b.strip.folds[i].at }
+
+  same_letters_same_path(a.strip, b.strip, a.strip.folds.size)
+}
+
 // Whether `whole` has the words of `part`, and then this one.
 pub spec fn goes_on_with(whole: Dragon, part: Dragon, word: Str) -> Bool {
   played = part.words.size

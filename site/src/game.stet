@@ -5,14 +5,16 @@ import ./advice { advise }
 import ./dragon { Dragon }
 import ./grid { Corner }
 import ./hint { hint }
+import ./round { Round }
 import ./saves
 
 const longest_draft = 20
 
 pub live puzzle = saves.sheet.puzzle()
 pub live pearls: List<Corner> = @puzzle?.pearls else []
-pub live dragon = Dragon.from_words(saves.notebook.progress(saves.sheet).words)
-pub live is_solved = solves_puzzle(@dragon)
+live round = Round(@puzzle, saves.notebook.progress(saves.sheet).words)
+pub live dragon = @round.dragon
+pub live is_solved = @round.is_solved()
 
 pub var shows_route = false
 pub live shown_route: Dragon? = if @shows_route { @puzzle?.route } else { none }
@@ -37,8 +39,6 @@ task hide_route {
   @shows_route = false
 }
 
-fn solves_puzzle(grown: Dragon) -> Bool { @puzzle?.is_solved_by(grown.strip) else false }
-
 // A space plays the word before it, so a whole phrase can be typed or pasted. The first word
 // that's refused stays in the field. Whatever follows that, or the last pearl, is dropped.
 pub fn type_in(text: Str) {
@@ -57,10 +57,10 @@ fn letters_of(text: Str) -> Text { text.bytes.filter(it => it is 'a'..='z').utf8
 
 pub fn enter() {
   if @draft.is_empty() { return }
-  var longer = copy @dragon
-  @was_refused = longer.add(@draft) is not none
+  var longer = copy @round
+  @was_refused = not longer.play(@draft)
   if @was_refused { return }
-  saves.save(longer.words, solves_puzzle(longer))
+  saves.save(longer)
   @draft = ""
 }
 
@@ -84,6 +84,6 @@ pub action start_over() {
 }
 
 fn keep_words(count: Size) {
-  saves.save(@dragon.words[..count], false)
+  saves.save(@round.cut_to(count))
   type_in("")
 }

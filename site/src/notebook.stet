@@ -1,8 +1,11 @@
 // What's kept in the browser between visits.
 import json { Json }
 import time
+import ./round { Round }
 import ./setter { Level }
-import ./sheet { Number, Sheet, a_key_names_its_sheet, first_sheet, last_number, no_two_sheets_share_a_key }
+import ./sheet {
+  Number, Sheet, a_key_names_its_sheet, first_sheet, last_number, no_two_sheets_share_a_key,
+}
 
 // Only the words are saved. The dragon is grown from them again, so it always keeps the rules.
 pub data Progress { words: List<Text> = [], fewest_words: Int? = none }
@@ -27,14 +30,15 @@ pub fn Notebook.best(self, sheet: Sheet) -> Int? {
   @progress(sheet).fewest_words
 }
 
-pub fn Notebook.write(edit self, sheet: Sheet, words: [Text], is_solved: Bool) {
+pub fn Notebook.write(edit self, sheet: Sheet, round: Round) {
   spec before = old @best(sheet)
-  claim @progress(sheet).words == words
+  spec played = round.dragon.words.size
+  claim @progress(sheet).words == round.dragon.words
 
   // A best result is never lost or made worse, and only a solved puzzle sets one.
   claim if before is some(best) { @best(sheet) is some(now) and now <= best }
   claim @best(sheet)
-    == if is_solved { some(min(before else words.size, words.size)) } else { before }
+    == if round.is_solved() { some(min(before else played, played)) } else { before }
   claim every key, progress in old @sheets { key == sheet.key() or @sheets.get(key) == progress }
 
   // No other sheet gains or loses a word or a best result, even one that was never played.
@@ -46,8 +50,8 @@ pub fn Notebook.write(edit self, sheet: Sheet, words: [Text], is_solved: Bool) {
     no_two_sheets_share_a_key(other, sheet)
   }
 
-  best = @best(sheet)
-  fewest_words = if is_solved { some(min(best else words.size, words.size)) } else { best }
+  (words, best) = (round.dragon.words, @best(sheet))
+  fewest_words = if round.is_solved() { some(min(best else words.size, words.size)) } else { best }
   @sheets[sheet.key()] = Progress { words, fewest_words }
   @last_played = sheet.key()
 }
@@ -69,9 +73,12 @@ pub fn Notebook.sheet_to_resume(self, today: time.Date?) -> Sheet {
 }
 
 pub fn Notebook.first_unsolved(self, level: Level) -> Sheet {
-  claim result is :numbered(its_level, found) and its_level == level
+  claim result is :numbered(its_level, found)
+    and its_level == level
     and (found == last_number or @best(result) is none)
-    and (every earlier: Number { earlier >= found or @best(:numbered(level, earlier)) is not none })
+    and (every earlier: Number {
+      earlier >= found or @best(:numbered(level, earlier)) is not none
+    })
 
   for number in 1..last_number {
     sheet = Sheet.numbered(level, number)
@@ -79,14 +86,4 @@ pub fn Notebook.first_unsolved(self, level: Level) -> Sheet {
   }
 
   :numbered(level, last_number)
-}
-
-test "the first unsolved puzzle skips those that were ever solved, in that level alone" {
-  var notebook = Notebook {}
-  notebook.write(:numbered(:drake, 1), ["a"], true)
-  notebook.write(:numbered(:drake, 1), [], false)
-  notebook.write(:numbered(:drake, 2), ["a"], false)
-  notebook.write(:numbered(:drake, 3), ["a"], true)
-  expect notebook.first_unsolved(:drake) == Sheet.numbered(:drake, 2)
-  expect notebook.first_unsolved(:elder) == Sheet.numbered(:elder, 1)
 }

@@ -4,6 +4,7 @@ import router
 import storage
 import time
 import ./notebook { Notebook }
+import ./round { Round }
 import ./sheet { Sheet }
 
 live slot = storage.slot("paper-dragon", Notebook {})
@@ -21,7 +22,7 @@ pub fn open(next: Sheet) {
   if next != @sheet { router.push("?sheet={next.key()}") }
 }
 
-pub fn save(words: [Text], is_solved: Bool) {
+pub fn save(round: Round) {
   open_sheet = @sheet
-  @slot.change(it => it.write(open_sheet, words, is_solved))
+  @slot.change(it => it.write(open_sheet, round))
 }

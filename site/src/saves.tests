@@ -172,6 +172,16 @@ test "saved words that break the rules are left off" {
   expect played_letters(tab) == "paper"
 }
 
+test "saved words after the last pearl are left off, so one Undo opens the puzzle again" {
+  tab = open_tab("/")
+  saved = `{"sheets":{"hatchling-1":{"words":["dreamer","find","unite","banana"]}}}`
+  tab.store(:local, "paper-dragon", saved)
+  tab.reload()
+  expect score(tab) == ["4 of 4", "3 par 3", "0"]
+  tab.click("Undo")
+  expect played_letters(tab) == "dreamerfind" and tab.is_visible("Your word")
+}
+
 test "the game goes on when nothing can be saved" {
   tab = open_tab("/")
   tab.set_storage_full(true)

@@ -1,0 +1,79 @@
+// A round is the play on one sheet: a dragon, and the puzzle that it's chasing, if there is one.
+import ./dragon { Dragon, goes_on_with, same_words_same_path }
+import ./puzzle { Puzzle }
+
+spec fn has_every_pearl(puzzle: Puzzle?, dragon: Dragon) -> Bool {
+  puzzle is some(it)
+    and (every pearl in it.pearls {
+      any fold in dragon.strip.folds { fold.at == pearl }
+    })
+}
+
+spec fn grew_from(dragon: Dragon, earlier: Dragon) -> Bool {
+  earlier.words.size < dragon.words.size and earlier.words.is_prefix_of(dragon.words)
+}
+
+pub type Round { pub readonly puzzle: Puzzle?, pub readonly dragon: Dragon }
+  // A puzzle ends with the word that gathers its last pearl, so no word comes after that one.
+  claim every earlier: Dragon {
+    if grew_from(@dragon, earlier) { not has_every_pearl(@puzzle, earlier) }
+  }
+
+// Plays saved words again, until one is refused or the puzzle ends.
+pub fn Round.new(take puzzle: Puzzle?, words: [Text]) -> Round {
+  claim result.puzzle == puzzle and result.dragon.words.is_prefix_of(words)
+  claim if words.get(result.dragon.words.size) is some(next) {
+    result.is_solved() or result.dragon.try_out(next).refusal is not none
+  }
+
+  // A round whose words were saved comes back with all of them.
+  claim every saved: Round {
+    if saved.puzzle == puzzle and saved.dragon.words == words { result.dragon.words == words }
+  }
+
+  var round = Round { puzzle, dragon: Dragon() }
+  for at, word in words {
+    invariant round.puzzle == old puzzle and round.dragon.words == words[..at]
+
+    if not round.play(word) { break }
+  }
+
+  round
+}
+
+// A doodle is never solved.
+pub fn Round.is_solved(self) -> Bool {
+  claim result == has_every_pearl(@puzzle, @dragon)
+
+  @puzzle?.is_solved_by(@dragon.strip) else false
+}
+
+// Returns false if the word is refused, or the puzzle has ended.
+pub fn Round.play(edit self, word: Str) -> Bool {
+  claim result == (not old @is_solved() and (old @dragon).try_out(word).refusal is none)
+  claim if result { @dragon.words == old @dragon.words + [word] } else { identical(self, old self) }
+  claim @puzzle == old @puzzle
+  claim every whole: Dragon {
+    if goes_on_with(whole, old @dragon, word) { result or has_every_pearl(@puzzle, old @dragon) }
+  }
+
+  if @is_solved() { return false }
+  prove every same: Dragon {
+    if same.words == @dragon.words { not has_every_pearl(@puzzle, same) }
+  } by {
+    same_words_same_path(same, @dragon)
+  }
+
+  @dragon.add(word) is none
+}
+
+// The round as it was after its first `count` words.
+pub fn Round.cut_to(self, count: Size) -> Round {
+  require count <= @dragon.words.size
+  claim result.puzzle == @puzzle and result.dragon.words == @dragon.words[..count]
+
+  // Taking a word back always opens the puzzle again, so it can't set a best result.
+  claim if count < @dragon.words.size { not result.is_solved() }
+
+  Round { puzzle: @puzzle, dragon: Dragon.from_words(@dragon.words[..count]) }
+}
