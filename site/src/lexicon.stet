@@ -48,7 +48,10 @@ fn build_list() -> WordList {
 
 pub fn is_listed(word: Str) -> Bool {
   claim result == (any listed in all_words() { listed == word })
+  claim if result { word.size > 0 }
 
+  // An empty word would come first.
+  prove lexicon.words[0].size > 0
   lexicon.has(word)
 }
 

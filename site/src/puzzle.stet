@@ -12,10 +12,13 @@ pub type Puzzle { pub readonly route: Dragon, pub readonly pearls: List<Corner> 
   claim every i in 0..@pearls.size {
     every j in 0..i { @pearls[i] != @pearls[j] }
   }
+  // The route's last letter reaches a pearl for the first time, so no part of it will do.
+  claim @route.strip.folds.last() is some(last) and not last.is_scale and @pearls.has(last.at)
 
 // Puts a pearl under each of the route's letters whose position is in `places`, and under its last.
 pub fn Puzzle.new(take route: Dragon, places: [Size]) -> Puzzle {
   require route.strip.folds.size > 0
+  proved require route.strip.folds.last()?.is_scale == false
   require every place in places { place < route.strip.folds.size }
   claim result.route == route
 

@@ -1,6 +1,7 @@
 // A round is the play on one sheet: a dragon, and the puzzle that it's chasing, if there is one.
-import ./dragon { Dragon, goes_on_with, same_words_same_path }
+import ./dragon { Dragon, goes_on_with, same_words_same_path, spelling }
 import ./puzzle { Puzzle }
+import ./strip { same_letters_same_path }
 
 spec fn has_every_pearl(puzzle: Puzzle?, dragon: Dragon) -> Bool {
   puzzle is some(it)
@@ -76,4 +77,40 @@ pub fn Round.cut_to(self, count: Size) -> Round {
   claim if count < @dragon.words.size { not result.is_solved() }
 
   Round { puzzle: @puzzle, dragon: Dragon.from_words(@dragon.words[..count]) }
+}
+
+// Par can always be matched. Typing the route's words solves the puzzle, at the last and no sooner.
+pub proof fn the_route_takes_par(puzzle: Puzzle) {
+  claim if Round(puzzle, puzzle.route.words) returns round {
+    round.is_solved() and round.dragon.words.size == puzzle.par()
+  }
+
+  if Round(puzzle, puzzle.route.words) returns round {
+    prove every earlier: Dragon {
+      if grew_from(puzzle.route, earlier) { not has_every_pearl(puzzle, earlier) }
+    } by {
+      the_last_pearl_waits(puzzle, earlier)
+    }
+
+    whole = Round { puzzle, dragon: puzzle.route }
+    prove round.dragon.words == whole.dragon.words
+    same_words_same_path(round.dragon, puzzle.route)
+  }
+}
+
+proof fn the_last_pearl_waits(puzzle: Puzzle, earlier: Dragon) {
+  require grew_from(puzzle.route, earlier)
+  claim not has_every_pearl(puzzle, earlier)
+
+  route = puzzle.route
+  (played, size) = (earlier.words.size, earlier.strip.folds.size)
+  (next, rest) = (route.words[played], route.words[played + 1..])
+  prove route.words == earlier.words + [next] + rest
+  prove spelling(route.words) == spelling(earlier.words) + next.bytes + spelling(rest)
+  prove next.size > 0
+  prove size < route.strip.folds.size
+  same_letters_same_path(earlier.strip, route.strip, size)
+  prove every fold in earlier.strip.folds {
+    fold.at != route.strip.folds[route.strip.folds.size - 1].at
+  }
 }
