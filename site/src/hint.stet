@@ -1,5 +1,5 @@
 // Picks a word for a player who's stuck.
-import ./dragon { Dragon }
+import ./dragon { Dragon, goes_on_with }
 import ./grid { Bounds, Corner, Heading }
 import ./lexicon { all_words }
 import ./puzzle { Puzzle }
@@ -11,6 +11,16 @@ const shortlist_size = 120
 // Off the route, this looks for the word that gathers the most pearls and leaves a clear way to
 // each of the rest. That doesn't promise that words exist to finish the puzzle.
 pub fn hint(puzzle: Puzzle, dragon: Dragon) -> Text? {
+  // A hint can always be played, since a word that the route has here is never refused either.
+  claim if result is some(word) {
+    dragon.accepts(word) or goes_on_with(puzzle.route, dragon, word)
+  }
+
+  // On the route it's the route's next word, so hints alone solve a puzzle at par.
+  claim if dragon.words.is_prefix_of(puzzle.route.words) and dragon.words.size < puzzle.par() {
+    result == puzzle.route.words[dragon.words.size]
+  }
+
   played = dragon.words.size
   route = puzzle.route.words
   if played < route.size and route[..played] == dragon.words { return route[played] }
@@ -27,8 +37,12 @@ pub fn hint(puzzle: Puzzle, dragon: Dragon) -> Text? {
 
 // One word for each of the paths that look best as the crow flies.
 fn shortlist(puzzle: Puzzle, dragon: Dragon) -> List<Text> {
+  claim every word in result { dragon.accepts(word) }
+
   var paths = Map<List<Bool>, Text>()
   for word in all_words() {
+    invariant every _, found in paths { dragon.accepts(found) }
+
     path = word.bytes.map(letter => turn_for(letter) == :left)
     if not paths.has(path) and dragon.accepts(word) { paths[path] = word }
   }

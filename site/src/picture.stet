@@ -2,7 +2,7 @@
 import ./dragon { Dragon }
 import ./geometry { Frame }
 import ./grid { Corner }
-import ./strip { Strip }
+import ./strip { Strip, would_collide }
 
 pub data Picture {
   strip: Strip,
@@ -16,6 +16,17 @@ pub data Picture {
 }
 
 pub fn Picture.new(dragon: Dragon, draft: Str, pearls: [Corner]) -> Picture {
+  spec fitted = result.strip.folds.size - result.played
+  claim result.strip.folds[..result.played] == dragon.strip.folds and result.pearls == pearls
+  claim fitted <= draft.size
+    and (every i in 0..fitted { result.strip.folds[result.played + i].letter == draft[i] })
+
+  // Each of the draft's letters is drawn, up to one that would collide, which is marked.
+  claim match result.offending_letter {
+    some(letter) => draft.bytes.get(fitted) == letter and would_collide(result.strip, letter)
+    none => fitted == draft.size
+  }
+
   trial = dragon.try_out(draft)
   Picture {
     strip: trial.strip,

@@ -12,6 +12,10 @@ pub data Group { title: Text, words: List<Text> }
 
 // No word is in two groups, and no group is empty.
 pub fn suggest(dragon: Dragon, draft: Str) -> List<Group> {
+  claim every group in result {
+    not group.words.is_empty() and (every word in group.words { dragon.accepts(word) })
+  }
+
   groups: List<Group> = if draft.is_empty() {
     [Group { title: "Words to try", words: first_fitting(dragon, "", jumbled(dragon), count: 12) }]
   } else {
@@ -34,18 +38,30 @@ fn jumbled(dragon: Dragon) -> List<Text> {
 }
 
 fn completions(dragon: Dragon, draft: Str) -> List<Text> {
+  claim every word in result {
+    word.starts_with(draft) and word != draft and dragon.accepts(word)
+  }
+
   longer = starting_with(draft).filter(word => word != draft)
   first_fitting(dragon, draft, longer.sorted_by(word => word.size))
 }
 
 // The draft needn't be a word, so a path can be sketched with any letters, such as "abbab".
 fn lookalikes(dragon: Dragon, draft: Str) -> List<Text> {
+  claim every word in result {
+    starts_by_folding_like(word, draft) and not word.starts_with(draft) and dragon.accepts(word)
+  }
+
   alike =
     all_words().filter(word => starts_by_folding_like(word, draft) and not word.starts_with(draft))
   first_fitting(dragon, draft, alike.sorted_by(word => word.size))
 }
 
 fn starts_by_folding_like(word: Str, model: Str) -> Bool {
+  claim result
+    == (word.size >= model.size
+      and (every i in 0..model.size { turn_for(word[i]) == turn_for(model[i]) }))
+
   if word.size < model.size { return false }
   for i, letter in model.bytes {
     if turn_for(word[i]) != turn_for(letter) { return false }
@@ -62,6 +78,7 @@ fn first_fitting(
   count: Int = group_size,
 ) -> List<Text> {
   claim every word in result { dragon.accepts(word) }
+  claim every word in result { candidates.has(word) }
 
   var found = List<Text>()
   for word in candidates {
