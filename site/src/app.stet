@@ -13,6 +13,10 @@ import ./saves
 import ./score { Result, Score }
 import ./story { Story }
 
+// Every handler saves through the notebook's `write`, whose claims protect the other sheets and the
+// best results.
+claim never uses Storage.set except [saves.save]
+
 live picture = Picture {
   ..Picture(game.dragon, finder.previewed else game.draft, game.pearls),
   route: game.shown_route?.strip.corners() else [],
