@@ -12,6 +12,12 @@ test "a word that fits is told what it wins, and a pearl that's passed twice cou
   expect said(["cat"], "ape") == "It fits. Press Enter to fold it in."
 }
 
+test "a word isn't credited with the scales that came before it" {
+  expect said(["extreme"], "banana") == "It fits. Press Enter to fold it in."
+  expect said(["extreme", "banana", "paper"], "fleet")
+    == "It wins 1 scale! Press Enter to fold it in."
+}
+
 test "a collision names both letters, or the tail" {
   expect said([], "angle") == "The E would land on a corner that holds A."
   expect said([], "straw", was_entered: true) == "Refused. The A would run into the tail."

@@ -80,6 +80,27 @@ test "capitals are accepted, and other characters are dropped" {
   expect tab.value("Your word") == "papr"
 }
 
+test "every letter can be typed, and so can the longest word" {
+  tab = open_tab("/?sheet=doodle")
+  for half in ["abcdefghijklm", "nopqrstuvwxyz"] {
+    tab.type("Your word", half.upper_ascii())
+    expect tab.value("Your word") == half
+  }
+
+  play(tab, "responsibilities")
+  expect played_letters(tab) == "responsibilities"
+}
+
+test "a word's first letter is marked too, whether it meets a letter or the tail" {
+  (played, corner) = each(("ants", "100 0"), ("dry", "0 0"))
+  tab = open_tab("/?sheet=doodle")
+  play(tab, "{played} cat")
+  expect played_letters(tab) == played
+  expect letters(tab, ".tiles .offending") == "c" and letters(tab, ".tiles .unreached") == "at"
+  expect letters(tab, "#board .clash") == "c"
+  expect tab.attribute(css("#board .clash"), "transform") == "translate({corner}) rotate(0)"
+}
+
 test "spaces play a phrase, up to its first refused word" {
   tab = open_tab("/?sheet=drake-1")
   tab.paste("Your word", " paper  tiger flame cat")

@@ -165,6 +165,21 @@ test "playing in one tab leaves another on its own sheet" {
   expect title(first) == "Hatchling 1" and played_letters(second) == "cat"
 }
 
+// Players have notebooks like this one, so leave its text as it is.
+test "a notebook from an earlier version opens with each sheet's words and best result" {
+  saved = `{"sheets":{"elder-2":{"words":["paper","tiger"],"fewest_words":11},`
+    + `"daily-2027-01-08":{"words":["cat"],"fewest_words":null},`
+    + `"doodle":{"words":["vineyard"]}},"last_played":"elder-2"}`
+  tab = open_tab("/")
+  tab.store(:local, "paper-dragon", saved)
+  tab.reload()
+  expect title(tab) == "Elder 2 Best: 11 words" and played_letters(tab) == "papertiger"
+  tab.visit("/?sheet=daily-2027-01-08")
+  expect title(tab) == "Daily 2027-01-08" and played_letters(tab) == "cat"
+  tab.click("Doodle")
+  expect played_letters(tab) == "vineyard"
+}
+
 test "saved words that break the rules are left off" {
   tab = open_tab("/")
   tab.store(:local, "paper-dragon", `{"sheets":{"hatchling-1":{"words":["paper","flame","cat"]}}}`)

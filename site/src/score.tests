@@ -1,5 +1,5 @@
 import test_tabs { css, open_tab }
-import ./helpers { advice, play, played_letters, score }
+import ./helpers { advice, play, played_letters, score, title }
 
 with test_tabs
 
@@ -57,6 +57,22 @@ test "starting over asks first" {
   tab.click("Start over")
   tab.click("Unfold it")
   expect played_letters(tab) == ""
+}
+
+test "starting over unfolds every word, and gives back every scale" {
+  tab = open_tab("/?sheet=doodle")
+  play(tab, "extreme banana paper fleet")
+  expect score(tab) == ["23", "4", "2"]
+  tab.click("Start over")
+  tab.click("Unfold it")
+  expect score(tab) == ["0", "0", "0"]
+}
+
+test "par can be beaten" {
+  tab = open_tab("/")
+  play(tab, "bleakest absolute")
+  expect tab.is_visible("You took 2 words, which is 1 under par.")
+  expect title(tab) == "Hatchling 1 Best: 2 words"
 }
 
 test "a result is copied with a link to its puzzle" {
