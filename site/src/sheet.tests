@@ -63,6 +63,34 @@ test "a month of each kind of sheet keeps its solutions and pearls" {
   expect fingerprint(lines) == "5f6fbcf8c4c242da"
 }
 
+fn fingerprint_of(sheets: [Sheet]) -> Text {
+  fingerprint(sheets.map(sheet => {
+    puzzle = sheet.puzzle() else panic("there's no puzzle")
+    (puzzle.route.words + puzzle.pearls.map(pearl => "{pearl.x},{pearl.y}")).join(" ")
+  }))
+}
+
+// These count back from the last number, and from the last day of 2036.
+fn numbered_sheets(level: Level, step: Int) -> List<Sheet> {
+  List.filled_by(last_number.ceil_div(step), i => Sheet.numbered(level, last_number - i * step))
+}
+
+fn daily_sheets(step: Int) -> List<Sheet> {
+  last = time.Date { year: 2036, month: 12, day: 31 }
+  List.filled_by(
+    3653.ceil_div(step),
+    i => Sheet.daily(last.plus_days(-i * step) else panic("no such day")),
+  )
+}
+
+// slow/every_puzzle.sh does the same with a step of 1.
+test "sheets from all over the numbers and the next ten years keep their puzzles too" {
+  set_time_limit(120s)
+  expect Level.all.map(level => fingerprint_of(numbered_sheets(level, 251)))
+    == ["9ac93b75c1313b5a", "d16b92478745f586", "8882cfdf5c7b01a3"]
+  expect fingerprint_of(daily_sheets(53)) == "8c36e4e63f06b91f"
+}
+
 test "each day has a puzzle of its own" {
   days = ["daily-2027-01-08", "daily-2027-01-09", "daily-2027-02-08", "daily-2028-01-08"]
   expect Set.of(days.filter_map(route_of)).size == 4
