@@ -119,12 +119,8 @@ proof fn the_next_letter_fits(whole: Dragon, part: Dragon, word: Str, tried: Str
   claim not would_collide(tried, word[at])
 
   rest = whole.words[part.words.size + 1..]
-  prove whole.words == part.words + [whole.words[part.words.size]] + rest
   prove spelling(whole.words) == spelling(part.words) + word.bytes + spelling(rest)
   prove start == spelling(part.words).size and start + word.size <= whole.strip.folds.size
-  prove every i in 0..start { whole.strip.folds[i].letter == part.strip.folds[i].letter }
-  prove every i in 0..word.size { whole.strip.folds[start + i].letter == word[i] }
   same_letters_same_path(tried, whole.strip, start + at)
   prove whole.strip.folds[start + at].letter == word[at]
-  prove whole.strip.folds[start + at].at == tried.ahead()
 }

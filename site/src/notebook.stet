@@ -3,9 +3,7 @@ import json { Json }
 import time
 import ./round { Round }
 import ./setter { Level }
-import ./sheet {
-  Number, Sheet, a_key_names_its_sheet, first_sheet, last_number, no_two_sheets_share_a_key,
-}
+import ./sheet { Number, Sheet, a_key_names_its_sheet, first_sheet, last_number }
 
 // Only the words are saved. The dragon is grown from them again, so it always keeps the rules.
 pub data Progress { words: List<Text> = [], fewest_words: Int? = none }
@@ -46,9 +44,6 @@ pub fn Notebook.write(edit self, sheet: Sheet, round: Round) {
   claim Sheet.from_key(@last_played) == sheet
 
   proof a_key_names_its_sheet(sheet)
-  prove every other: Sheet { other == sheet or other.key() != sheet.key() } by {
-    no_two_sheets_share_a_key(other, sheet)
-  }
 
   (words, best) = (round.dragon.words, @best(sheet))
   fewest_words = if round.is_solved() { some(min(best else words.size, words.size)) } else { best }

@@ -1,5 +1,5 @@
 // A puzzle is a scattering of pearls, with the route that they were placed along.
-import ./dragon { Dragon, goes_on_with }
+import ./dragon { Dragon }
 import ./grid { Corner }
 import ./strip { Strip, same_letters_same_path }
 
@@ -60,8 +60,6 @@ pub proof fn the_route_is_never_refused(puzzle: Puzzle, dragon: Dragon) {
   require played < puzzle.route.words.size and dragon.words == puzzle.route.words[..played]
 
   claim dragon.try_out(puzzle.route.words[played]).refusal is none
-
-  prove goes_on_with(puzzle.route, dragon, puzzle.route.words[played])
 }
 
 pub proof fn the_route_gathers_every_pearl(puzzle: Puzzle, dragon: Dragon) {

@@ -107,10 +107,8 @@ proof fn the_last_pearl_waits(puzzle: Puzzle, earlier: Dragon) {
   (next, rest) = (route.words[played], route.words[played + 1..])
   prove route.words == earlier.words + [next] + rest
   prove spelling(route.words) == spelling(earlier.words) + next.bytes + spelling(rest)
-  prove next.size > 0
+
+  // No word is empty, so the route's last letter is still to come, and its corner is new.
   prove size < route.strip.folds.size
   same_letters_same_path(earlier.strip, route.strip, size)
-  prove every fold in earlier.strip.folds {
-    fold.at != route.strip.folds[route.strip.folds.size - 1].at
-  }
 }

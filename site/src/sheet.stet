@@ -34,6 +34,7 @@ pub proof fn a_key_names_its_sheet(sheet: Sheet) { claim Sheet.from_key(sheet.ke
 pub proof fn no_two_sheets_share_a_key(a: Sheet, b: Sheet) {
   claim if a.key() == b.key() { a == b }
 
+  // The one key would read back as both.
   a_key_names_its_sheet(a)
   a_key_names_its_sheet(b)
 }

@@ -13,10 +13,15 @@ pub fn WordList.new(words: [Text]) -> WordList {
   var distinct = List<Text>()
   sorted = words.sorted()
   for at, word in sorted {
-    invariant every i in 0..distinct.size { every j in 0..i { distinct[j] < distinct[i] } }
+    // `distinct` has each word so far, once and in order.
+    invariant every i in 0..distinct.size {
+      every j in 0..i { distinct[j] < distinct[i] }
+    }
+
     invariant every kept in distinct { sorted[..at].has(kept) }
     invariant every seen in sorted[..at] { distinct.has(seen) }
     invariant if at > 0 { distinct.last() == sorted[at - 1] } else { distinct.is_empty() }
+
     if distinct.last() != word { distinct.push(word) }
   }
 
@@ -37,13 +42,18 @@ pub fn WordList.starting_with(self, prefix: Str) -> [Text] {
   prove every listed in @words[..start] { not listed.starts_with(prefix) } by {
     a_prefix_comes_first(prefix, listed)
   }
+
   prove every i in 0..rest.size {
-    every j in 0..i { if rest[i].starts_with(prefix) { rest[j].starts_with(prefix) } }
+    every j in 0..i {
+      if rest[i].starts_with(prefix) { rest[j].starts_with(prefix) }
+    }
   } by {
     words_with_a_prefix_are_together(prefix, rest[j], rest[i])
   }
 
   count = rest.partition_point(listed => listed.starts_with(prefix))
+
+  // The list is in three parts, and only the middle one has the prefix.
   prove @words == @words[..start] + rest[..count] + rest[count..]
   proof filter_none(@words[..start], word => word.starts_with(prefix))
   proof filter_all(rest[..count], word => word.starts_with(prefix))
@@ -53,8 +63,6 @@ pub fn WordList.starting_with(self, prefix: Str) -> [Text] {
 
 proof fn a_prefix_comes_first(prefix: Str, word: Str) {
   claim if word.starts_with(prefix) { prefix <= word }
-
-  if word.starts_with(prefix) { less_past(word.bytes, prefix.bytes, prefix.size) }
 }
 
 proof fn words_with_a_prefix_are_together(prefix: Str, between: Str, word: Str) {
@@ -65,6 +73,7 @@ proof fn words_with_a_prefix_are_together(prefix: Str, between: Str, word: Str) 
   if between.bytes[..shared] == prefix.bytes[..shared] {
     less_past(between.bytes, prefix.bytes, shared)
   } else {
+    // A letter that differs would put it before the prefix, or after the word.
     less_before(between.bytes, prefix.bytes, shared)
     less_before(between.bytes, word.bytes, shared)
   }
