@@ -7,6 +7,8 @@ pub const first_heading = Heading.east
 
 // Y counts as a consonant.
 pub fn turn_for(letter: u8) -> Turn {
+  claim (result == :left) == "aeiou".bytes.has(letter)
+
   if letter is 'a' | 'e' | 'i' | 'o' | 'u' { :left } else { :right }
 }
 
