@@ -15,6 +15,20 @@ test "a hint goes in the field, and hints alone solve a puzzle at par" {
   expect score(tab) == ["4 of 4", "3 par 3", "0"] and tab.is_disabled("Hint")
 }
 
+test "hints that begin off the route don't lead into a dead end" {
+  set_time_limit(120s)
+  tab = open_tab("/?sheet=elder-8")
+  play(tab, "statue")
+  for _ in 0..16 {
+    if tab.is_disabled("Hint") { break }
+    tab.click("Hint")
+    expect tab.value("Your word") != ""
+    tab.press("enter")
+  }
+
+  expect score(tab)[0] == "12 of 12"
+}
+
 test "a dragon that's boxed in is told to undo, in place of a hint" {
   tab = open_tab("/")
   play(tab, "dry")
