@@ -16,6 +16,13 @@ pub fn hint(puzzle: Puzzle, dragon: Dragon) -> Text? {
     dragon.accepts(word) or goes_on_with(puzzle.route, dragon, word)
   }
 
+  // A hint never leads to a dead end.
+  claim if result is some(word) {
+    any whole: Dragon {
+      goes_on_with(whole, dragon, word) and puzzle.is_solved_by(whole.strip)
+    }
+  }
+
   // On the route it's the route's next word, so hints alone solve a puzzle at par.
   claim if dragon.words.is_prefix_of(puzzle.route.words) and dragon.words.size < puzzle.par() {
     result == puzzle.route.words[dragon.words.size]

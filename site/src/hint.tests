@@ -1,3 +1,4 @@
+import random
 import ./setter { Level, set_puzzle }
 
 test "on the route, the hint is its next word" {
@@ -29,4 +30,24 @@ test "hints finish the first puzzles after a false start" {
   }
 
   expect puzzle.is_solved_by(dragon.strip)
+}
+
+// The claims would let the hints dry up halfway, or never start.
+test "most first words get a hint, and hints that have begun go on to the last pearl" {
+  set_time_limit(5m)
+  level = each(Level.all)
+  var rng = random.new(1), helped = 0
+  for number in 1..=12 {
+    puzzle = set_puzzle(level, number)
+    var dragon = Dragon()
+    while dragon.words.is_empty() { _ = dragon.add(all_words()[rng.below(all_words().size)]) }
+    if hint(puzzle, dragon) is none { continue }
+    helped += 1
+    while not puzzle.is_solved_by(dragon.strip) {
+      word = hint(puzzle, dragon) else panic("the hints ran out after {dragon.words.join(" ")}")
+      expect dragon.add(word) is none and dragon.words.size <= 2 * puzzle.par()
+    }
+  }
+
+  expect helped >= 10
 }
