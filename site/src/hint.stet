@@ -5,11 +5,15 @@ import ./lexicon { all_words }
 import ./puzzle { Puzzle }
 import ./strip { Strip, tail, turn_for }
 
-// Exploring the grid is too slow to do for every word.
+// Exploring the grid is too slow to do for every word. It's done for a shortlist, until enough of
+// those have a clear way.
 const shortlist_size = 120
+const enough_words = 16
 
-// Off the route, this looks for the word that gathers the most pearls and leaves a clear way to
-// each of the rest. That doesn't promise that words exist to finish the puzzle.
+// A longer strip is slower to search from, so each search for a word costs as much as its letters.
+const search_budget = 3000
+
+// Off the route, a word is offered only if the hints after it would finish the puzzle.
 pub fn hint(puzzle: Puzzle, dragon: Dragon) -> Text? {
   // A hint can always be played, since a word that the route has here is never refused either.
   claim if result is some(word) {
@@ -32,14 +36,50 @@ pub fn hint(puzzle: Puzzle, dragon: Dragon) -> Text? {
   route = puzzle.route.words
   if played < route.size and route[..played] == dragon.words { return route[played] }
 
-  rated = shortlist(puzzle, dragon).filter_map(word => {
+  var budget = search_budget
+  for word in best_words(puzzle, dragon) {
+    if play_out(puzzle, dragon, word, edit budget) is not none { return word }
+  }
+
+  none
+}
+
+// Plays `first`, and then the best word each time. The next hint tries that same word first, with a
+// full budget, so it keeps to this way.
+fn play_out(puzzle: Puzzle, dragon: Dragon, first: Str, edit budget: Int) -> Dragon? {
+  claim if result is some(whole) {
+    goes_on_with(whole, dragon, first) and puzzle.is_solved_by(whole.strip)
+  }
+
+  var longer = copy dragon
+  if longer.add(first) is not none { panic("a shortlisted word was refused") }
+  while not puzzle.is_solved_by(longer.strip) {
+    budget -= longer.strip.folds.size
+    if budget < 0 { return none }
+    next = try best_words(puzzle, longer).first()
+    if longer.add(next) is not none { panic("a shortlisted word was refused") }
+  }
+
+  longer
+}
+
+// Words that leave a clear way to each pearl. The first gathers the most, and ends nearest the
+// next.
+fn best_words(puzzle: Puzzle, dragon: Dragon) -> List<Text> {
+  claim every word in result { dragon.accepts(word) }
+
+  var rated = List<(Size, Int, Size, Text)>()
+  for word in shortlist(puzzle, dragon) {
+    invariant every rating in rated { dragon.accepts(rating.3) }
+
+    if rated.size == enough_words { break }
     strip = dragon.try_out(word).strip
     left = puzzle.pearls_left(strip)
-    steps = try steps_to_nearest(strip, left)
-    some((left.size, steps, word.size, word))
-  })
+    steps = steps_to_nearest(strip, left) else continue
+    rated.push((left.size, steps, word.size, word))
+  }
 
-  rated.min()?.3
+  rated.sorted().map(rating => rating.3)
 }
 
 // One word for each of the paths that look best as the crow flies.
