@@ -48,3 +48,9 @@ test "a suggestion's shape is the path that it would take from the head" {
   expect tab.attribute(css(".group:first-child h3 + div polyline"), "points")
     == "0,0 0,1 1,1 1,2 2,2 2,3 1,3"
 }
+
+test "a dragon in a tight corner is offered the few words that fit" {
+  tab = open_tab("/?sheet=doodle")
+  play(tab, "birth")
+  expect tab.texts(role(:option)) == ["i", "if", "ion", "ions", "iota", "iotas"]
+}
