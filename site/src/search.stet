@@ -16,6 +16,13 @@ pub fn suggest(dragon: Dragon, draft: Str) -> List<Group> {
     not group.words.is_empty() and (every word in group.words { dragon.accepts(word) })
   }
 
+  // Something is offered whenever another word fits along the draft's path, however short that is.
+  claim every word in all_words() {
+    if word != draft and starts_by_folding_like(word, draft) and dragon.accepts(word) {
+      not result.is_empty()
+    }
+  }
+
   groups: List<Group> = if draft.is_empty() {
     [Group { title: "Words to try", words: first_fitting(dragon, "", jumbled(dragon), count: 12) }]
   } else {
