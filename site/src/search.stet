@@ -24,7 +24,7 @@ pub fn suggest(dragon: Dragon, draft: Str) -> List<Group> {
   }
 
   groups: List<Group> = if draft.is_empty() {
-    [Group { title: "Words to try", words: first_fitting(dragon, "", jumbled(dragon), count: 12) }]
+    [Group { title: "Words to try", words: openers(dragon) }]
   } else {
     [
       Group { title: "Starting with {draft.upper_ascii()}", words: completions(dragon, draft) },
@@ -33,6 +33,12 @@ pub fn suggest(dragon: Dragon, draft: Str) -> List<Group> {
   }
 
   groups.filter(group => not group.words.is_empty())
+}
+
+// In a tight corner, only a very short or unusual word may fit.
+fn openers(dragon: Dragon) -> List<Text> {
+  everyday = first_fitting(dragon, "", jumbled(dragon), count: 12)
+  if everyday.is_empty() { first_fitting(dragon, "", all_words()) } else { everyday }
 }
 
 // The order changes as the dragon grows, so that each turn offers other words.
@@ -84,8 +90,12 @@ fn first_fitting(
   candidates: [Text],
   count: Int = group_size,
 ) -> List<Text> {
+  require count > 0
   claim every word in result { dragon.accepts(word) }
   claim every word in result { candidates.has(word) }
+  claim if result.is_empty() {
+    every word in candidates { not dragon.accepts(word) }
+  }
 
   var found = List<Text>()
   for word in candidates {
