@@ -107,6 +107,13 @@ test "spaces play a phrase, up to its first refused word" {
   expect played_letters(tab) == "papertiger" and tab.value("Your word") == "flame"
 }
 
+test "a space plays the whole word after a slip in its middle is mended" {
+  tab = open_tab("/?sheet=doodle")
+  tab.type("Your word", "draon")
+  for key in ["left", "left", "g", "space"] { tab.press(key) }
+  expect played_letters(tab) == "dragon" and tab.value("Your word") == ""
+}
+
 test "a letter that's typed elsewhere on the page goes to the field" {
   tab = open_tab("/?sheet=drake-1")
   tab.focus("Fold")
