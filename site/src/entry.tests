@@ -114,6 +114,33 @@ test "a space plays the whole word after a slip in its middle is mended" {
   expect played_letters(tab) == "dragon" and tab.value("Your word") == ""
 }
 
+// A phone's keyboard puts its space in with no key event, as a paste does.
+type Spacing = pressed | pasted | over_selection
+
+test "a space does just what Enter does, from any place in the word" {
+  set_time_limit(5m)
+  (tab, twin) = (open_tab("/?sheet=doodle"), open_tab("/?sheet=doodle", browser: "twin"))
+
+  // These fit, collide and aren't listed, and each begins with a shorter word.
+  word = each("and", "angle", "anx")
+  for way in Spacing.all {
+    for back in 0..=word.size {
+      tab.type("Your word", word)
+      for _ in 0..back {
+        tab.press(if way == :over_selection { "shift+left" } else { "left" })
+      }
+
+      if way == :pasted { tab.paste("Your word", " ") } else { tab.press("space") }
+      play(twin, word)
+      expect played_letters(tab) == played_letters(twin) and advice(tab) == advice(twin)
+      expect tab.value("Your word") == twin.value("Your word")
+      for shown in [tab, twin] {
+        if shown.is_enabled("Undo") { shown.click("Undo") }
+      }
+    }
+  }
+}
+
 test "a letter that's typed elsewhere on the page goes to the field" {
   tab = open_tab("/?sheet=drake-1")
   tab.focus("Fold")
