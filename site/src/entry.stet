@@ -26,6 +26,7 @@ pub view Entry() {
         value={game.draft}
         on.input={game.type_in(value)}
         on.keydown={if not finder.list.press(event) and event.key == "Escape" { game.type_in("") }}
+        on.keydown.space.prevent={game.enter()}
         on.blur={finder.list.close()}
       />
       <button class="primary">"Fold"</button>

@@ -42,7 +42,15 @@ task hide_route {
 // A space plays the word before it, so a whole phrase can be typed or pasted. The first word
 // that's refused stays in the field. Whatever follows that, or the last pearl, is dropped.
 pub fn type_in(text: Str) {
-  for i, part in text.lower_ascii().split(' ').list() {
+  parts = text.lower_ascii().split(' ').list()
+
+  // A phone sends no key for its space bar, so this is how a space inside the draft arrives.
+  if parts.size == 2 and parts.join("") == @draft {
+    enter()
+    return
+  }
+
+  for i, part in parts {
     if i > 0 {
       enter()
       if @was_refused or @is_solved { return }
