@@ -107,6 +107,12 @@ test "spaces play a phrase, up to its first refused word" {
   expect played_letters(tab) == "papertiger" and tab.value("Your word") == "flame"
 }
 
+test "any kind of space parts the words of a pasted phrase" {
+  tab = open_tab("/?sheet=doodle")
+  tab.paste("Your word", "car\tpet\u{a0}a\u{2009}way\u{3000}")
+  expect tab.texts(css(".played li")) == ["car", "pet", "a", "way"]
+}
+
 test "a space plays the whole word after a slip in its middle is mended" {
   tab = open_tab("/?sheet=doodle")
   tab.type("Your word", "draon")
