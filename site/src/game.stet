@@ -42,7 +42,7 @@ task hide_route {
 // A space plays the word before it, so a whole phrase can be typed or pasted. The first word
 // that's refused stays in the field. Whatever follows that, or the last pearl, is dropped.
 pub fn type_in(text: Str) {
-  parts = text.lower_ascii().split(' ').list()
+  parts = with_plain_spaces(text).lower_ascii().split(' ').list()
 
   // A phone sends no key for its space bar, so this is how a space inside the draft arrives.
   if parts.size == 2 and parts.join("") == @draft {
@@ -59,6 +59,12 @@ pub fn type_in(text: Str) {
     @draft = letters_of(part).first_bytes(longest_draft)
     @was_refused = false
   }
+}
+
+fn with_plain_spaces(text: Str) -> Text {
+  var plain = ""
+  for char in text.chars { plain.push_char(if char.is_space() { ' ' } else { char }) }
+  plain
 }
 
 fn letters_of(text: Str) -> Text { text.bytes.filter(it => it is 'a'..='z').utf8_lossy() }
