@@ -26,6 +26,14 @@ test "typing takes the board back from a pointer that's resting on the list" {
   expect letters(tab, draft_letters) == "dragon"
 }
 
+test "a refusal takes the board back too, to mark the offending letter" {
+  tab = open_tab("/")
+  tab.type("Your word", "angle")
+  tab.hover(role(:option, "alpha"))
+  tab.press("enter")
+  expect letters(tab, draft_letters) == "angl" and letters(tab, "#board .clash") == "e"
+}
+
 test "the arrow keys and Enter pick a suggestion, and a second Enter plays it" {
   tab = open_tab("/")
   tab.type("Your word", "drago")
