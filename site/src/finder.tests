@@ -34,6 +34,26 @@ test "a refusal takes the board back too, to mark the offending letter" {
   expect letters(tab, draft_letters) == "angl" and letters(tab, "#board .clash") == "e"
 }
 
+test "however a suggestion is shown and the draft is entered, each refusal shows the draft" {
+  set_time_limit(120s)
+  tab = open_tab("/")
+  (word, drawn, marked) = each(("angle", "angl", "e"), ("drago", "drago", ""))
+  tab.type("Your word", word)
+
+  // Enter after an arrow key is left out, since that picks the suggestion.
+  ways = [
+    ("point", "enter"), ("point", "space"), ("point", "paste"), ("down", "space"), ("up", "paste"),
+  ]
+  for (showing, entering) in ways {
+    first = css(".group:first-child h3 + div")
+    if showing == "point" { tab.hover(first) } else { tab.press(showing) }
+    expect letters(tab, draft_letters) != drawn
+    if entering == "paste" { tab.paste("Your word", " ") } else { tab.press(entering) }
+    expect letters(tab, draft_letters) == drawn and letters(tab, "#board .clash") == marked
+    tab.hover("Fold")
+  }
+}
+
 test "the arrow keys and Enter pick a suggestion, and a second Enter plays it" {
   tab = open_tab("/")
   tab.type("Your word", "drago")
