@@ -14,8 +14,9 @@ var pointed_at: Text? = none
 pub live previewed: Text? = if @list.active is some(i) { @words.get(i) } else { @pointed_at }
 
 // The list changes under a pointer that hasn't moved, and its old word mustn't stay on the board.
+// Nor may a suggestion hide why the draft was refused.
 task forget_choice {
-  restart on game.draft, game.dragon
+  restart on game.draft, game.dragon, game.refusals
 
   @pointed_at = none
   @list.close()

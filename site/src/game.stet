@@ -21,7 +21,10 @@ pub live shown_route: Dragon? = if @shows_route { @puzzle?.route } else { none }
 
 // The draft has only the letters a to z.
 pub var draft = ""
-pub var was_refused = false
+
+// How many times it's been refused since it was last changed.
+pub var refusals = 0
+pub live was_refused = @refusals > 0
 
 pub live trial = @dragon.try_out(@draft)
 pub live remark = advise(@dragon, @pearls, @draft, @was_refused)
@@ -56,9 +59,13 @@ pub fn type_in(text: Str) {
       if @was_refused or @is_solved { return }
     }
 
-    @draft = letters_of(part).first_bytes(longest_draft)
-    @was_refused = false
+    set_draft(part)
   }
+}
+
+fn set_draft(text: Str) {
+  @draft = letters_of(text).first_bytes(longest_draft)
+  @refusals = 0
 }
 
 fn with_plain_spaces(text: Str) -> Text {
@@ -72,10 +79,12 @@ fn letters_of(text: Str) -> Text { text.bytes.filter(it => it is 'a'..='z').utf8
 pub fn enter() {
   if @draft.is_empty() { return }
   var longer = copy @round
-  @was_refused = not longer.play(@draft)
-  if @was_refused { return }
-  saves.save(longer)
-  @draft = ""
+  if longer.play(@draft) {
+    saves.save(longer)
+    set_draft("")
+  } else {
+    @refusals += 1
+  }
 }
 
 pub fn take_hint() {
