@@ -54,7 +54,7 @@ test "an irregular word is listed with the rest of its family" {
     does did done have has had having bite bit bitten draw drew drawn forbid forbade forbidden
     forgive forgave forgiven lie lying lay lain mow mown overtake overtook overtaken prove proven
     redo redid redone repay repaid rewrite rewrote rewritten sow sown undergo underwent undergone
-    withdraw withdrew withdrawn
+    withdraw withdrew withdrawn rewind rewound far farther farthest further furthest less lesser
     """
   expect unlisted(words) == []
 }
