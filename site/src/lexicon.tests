@@ -59,6 +59,17 @@ test "an irregular word is listed with the rest of its family" {
   expect unlisted(words) == []
 }
 
+const irregular_forms: Str = embed "samples/irregular_forms.txt"
+
+test "every irregular verb is listed with its past forms" {
+  families = stems(irregular_forms)
+  for verb in [irregular_verbs, added_irregular_verbs].flat_map(stems) {
+    expect families.any(family => family.cut('/').0 == verb)
+  }
+
+  expect unlisted(irregular_forms.replace("/", " ")) == []
+}
+
 test "an ending that's easy to misspell is listed only as it should be" {
   right = """
     allotted audited compelled conferred deferring deterred embedded emitted emitting excelled
