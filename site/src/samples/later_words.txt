@@ -1,0 +1,1 @@
+awoken farthest furthest hanged lesser rewound stricken stridden striven stunk

@@ -6,7 +6,8 @@ alright altogether aluminium aluminum amazement ambiguous ambitious amen amidst 
 analysis analytical annually anonymous anti anxiously anymore anytime apparent apparently applause
 appreciation appropriate approximately arbitrary arithmetic arrogant artificial artistic artwork
 askew assistance astronomy athletic athletics atomic atop attendance attractive authentic automatic
-automatically availability awareness awash awfully aye baa backwards bacteria bade bankrupt basal
+automatically availability awareness awash awfully awoken aye baa backwards bacteria bade bankrupt
+basal
 basically beautifully beforehand behalf beloved beneficial beset bidden bile binary bingo binoculars
 bio biological bitterly bleary bodily bogus booze boredom boron brawn breadth brink broadly brunt
 brutal buffaloes bused businessman businessmen businesswoman businesswomen busing buts calcium
@@ -33,15 +34,18 @@ encouragement energetic enforcement enjoyable enjoyment enthusiasm enthusiastic 
 environmental epochs equality equipment equity especially essentially ethical ethnic eventual
 eventually everyday everywhere evident evidently evolution exceptional excessive excitement
 exclusive exclusively expansion experimental expertise explicit extensive external extraordinary
-eyesight fabulous facial famed fashionable fatigue favorable fearful feasible federal feedback
+eyesight fabulous facial famed farthest fashionable fatigue favorable fearful feasible federal
+feedback
 feminine feta fetal fez fezzes fictional fiercely fifteenth filth financial financially fireman
 firemen firewood firstly fiscal fisherman fishermen fitness flak flax flexibility flexible flu flux
 foolish footage forbidden foremost foresaw foreseen forgiven forgiveness forgo formally formerly
 fortunate fortunately forwards fourteenth frankly fraught freight frequently freshly frightful fro
-fuelled fuelling functional fundamental furor furthermore fuzz gall garb garbage gasoline gaunt gee
+fuelled fuelling functional fundamental furor furthermore furthest fuzz gall garb garbage gasoline
+gaunt gee
 generally generic generosity generous genetic gentleman gentlemen genuinely geography geology girth
 glamorous goggles golly goo goodness gooey gosh gout gracious gradually grandchild grandchildren
-gratitude grime gruel guidance guile gumbo gunk gymnastics hah haiku handmade hardware hark harmful
+gratitude grime gruel guidance guile gumbo gunk gymnastics hah haiku handmade hanged hardware hark
+harmful
 hastily hatred headquarters heady healthcare heavenly heavily heck hemp hereby hesitant hewn hideous
 highly hilarious historic historical hmm homeless homemade homesick honestly hopefully hopeless
 horizontal horribly horrid hourly housework howdy huh hula humane humanity humankind humorous humour
@@ -54,7 +58,8 @@ initially innocence innovative ins insane insecure instantly insurance integral 
 integrity intelligence intelligent intensity intensive interactive interim intermediate internal
 international intimate invalid invisible involvement irate ironic irregular irrelevant isolation
 jealousy jewellery jewelry jiffy journalism judicial jute juvenile labelled labelling lard largely
-lastly lawful lazily leant legally legendary legislation legislative legitimate lethal levelled
+lastly lawful lazily leant legally legendary legislation legislative legitimate lesser lethal
+levelled
 liable lieu lifelong likelihood limbo lint literacy literally literary literature livestock lo loam
 loath locally loneliness loosely luckily lurid luxurious machinery macho madly mafia magnetic
 magnificent mainstream maintenance makeup mandatory mangoes mankind manually marvelled marvellous
@@ -83,7 +88,8 @@ racism radiation radii radioactive rainfall randomly rational rayon readable rea
 reasonable reasonably reckless recognition recreation redid redone redrawn redrew regardless
 regional regularly relatively relaxation relevant reliable religious reluctant remarkable repaid
 repeatedly reportedly reran resistance resistant respectable respectful respective respectively
-responsible restless retail rethought revenge revolutionary rewritten rewrote riches ridiculous rife
+responsible restless retail rethought revenge revolutionary rewound rewritten rewrote riches
+ridiculous rife
 rightly rigor rote rouge routinely rudely ruthless salesman salesmen sanity satisfaction
 satisfactory savvy sawn scant scarcely scientific scuba scum seafood seasonal sec secondary secondly
 secrecy secular seemingly selves semi sensitive sensitivity separately seriously severely sewage
@@ -94,7 +100,9 @@ slaw slunk slyly smelt smoothly snide snot sober socially solely solitary someda
 sophisticated southeast southwest sown spacecraft spacious specially specifically spectacular
 spectrum spiritual splat splendor spoilt spokesman spokesmen spontaneous stability staid stead
 steadily sterile stoic stomach stomachs storage straightforward strangely strategic stressful
-strictly structural stylish suave subsequent subsequently substantial suburban successful
+stricken
+strictly stridden striven structural stunk stylish suave subsequent subsequently substantial
+suburban successful
 successfully successive suds sufficient sufficiently suitable sumo supportive supposedly
 surprisingly survival suspense suspicious sustainable swag swine symbolic sympathetic systematic
 tacit tact tad taffy talented tarot taxied taxiing teamwork technical technically technological
