@@ -165,6 +165,19 @@ test "playing in one tab leaves another on its own sheet" {
   expect title(first) == "Hatchling 1" and played_letters(second) == "cat"
 }
 
+test "a save keeps the other sheets and the best result that this tab hasn't yet heard of" {
+  tab = open_tab("/")
+  play(tab, "dreamer find")
+  saved = `{"sheets":{"hatchling-1":{"words":["dreamer","find"],"fewest_words":2},`
+    + `"doodle":{"words":["cat"]}}}`
+  tab.store(:local, "paper-dragon", saved, is_heard: false)
+  each(play(tab, "unite"), tab.click("Undo"))
+  tab.reload()
+  expect title(tab) == "Hatchling 1 Best: 2 words"
+  tab.click("Doodle")
+  expect played_letters(tab) == "cat"
+}
+
 // Players have notebooks like this one, so leave its text as it is.
 test "a notebook from an earlier version opens with each sheet's words and best result" {
   saved = `{"sheets":{"elder-2":{"words":["paper","tiger"],"fewest_words":11},`
@@ -201,6 +214,17 @@ test "the game goes on when nothing can be saved" {
   tab = open_tab("/")
   tab.set_storage_full(true)
   play(tab, "paper tiger")
+  expect played_letters(tab) == "papertiger"
+}
+
+test "the player is told of a failed save, and the next one makes it good" {
+  tab = open_tab("/?sheet=doodle")
+  tab.set_storage_full(true)
+  play(tab, "paper")
+  expect tab.has_text(css("body"), "Your changes couldn't be saved on this device.")
+  tab.set_storage_full(false)
+  play(tab, "tiger")
+  tab.reload()
   expect played_letters(tab) == "papertiger"
 }
 
