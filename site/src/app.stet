@@ -13,8 +13,8 @@ import ./saves
 import ./score { Result, Score }
 import ./story { Story }
 
-// Every handler saves through the notebook's `write`, whose claims protect the other sheets and the
-// best results.
+// Every handler saves through `saves.save`. It's only tested that this goes on to the notebook's
+// `write`, whose claims protect the other sheets and the best results.
 claim never uses Storage.set except [saves.save]
 
 live picture = Picture {

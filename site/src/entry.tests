@@ -120,7 +120,7 @@ test "a space plays the whole word after a slip in its middle is mended" {
   expect played_letters(tab) == "dragon" and tab.value("Your word") == ""
 }
 
-// A phone's keyboard puts its space in with no key event, as a paste does.
+// A phone's keyboard may put its space in with no key event, as a paste does.
 type Spacing = pressed | pasted | over_selection
 
 test "a space does just what Enter does, from any place in the word" {

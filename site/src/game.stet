@@ -47,7 +47,7 @@ task hide_route {
 pub fn type_in(text: Str) {
   parts = with_plain_spaces(text).lower_ascii().split(' ').list()
 
-  // A phone sends no key for its space bar, so this is how a space inside the draft arrives.
+  // A phone may send no key for its space bar, and then a space inside the draft arrives here.
   if parts.size == 2 and parts.join("") == @draft {
     enter()
     return
@@ -70,7 +70,10 @@ fn set_draft(text: Str) {
 
 fn with_plain_spaces(text: Str) -> Text {
   var plain = ""
-  for char in text.chars { plain.push_char(if char.is_space() { ' ' } else { char }) }
+  for char in text.chars {
+    plain.push_char(if char.is_space() { ' ' } else { char })
+  }
+
   plain
 }
 
