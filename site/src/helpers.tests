@@ -24,3 +24,8 @@ pub fn advice(tab: BrowserTab) -> Text { tab.texts(css("#advice")).join("") }
 pub fn score(tab: BrowserTab) -> List<Text> { tab.texts(css(".score dd")) }
 
 pub fn title(tab: BrowserTab) -> Text { tab.texts(css(".sheet-title h2")).join("") }
+
+// A disabled arrow is hidden, so the tab's own `is_enabled` can't be asked about it.
+pub fn is_enabled(tab: BrowserTab, arrow: Str) -> Bool {
+  tab.count(css("[aria-label='{arrow}']:enabled")) == 1
+}

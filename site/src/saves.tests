@@ -1,6 +1,6 @@
 import test_tabs { css, open_blank_tab, open_tab, wait }
 import time
-import ./helpers { play, played_letters, score, title }
+import ./helpers { is_enabled, play, played_letters, score, title }
 
 with test_tabs
 
@@ -239,4 +239,46 @@ test "going Back withdraws the question, so it can't unfold another sheet" {
   expect not tab.is_visible("Unfold it") and played_letters(tab) == "paper"
   tab.forward()
   expect played_letters(tab) == "cat"
+}
+
+test "a half-played daily is one step back after midnight, and leads on to today's" {
+  first = open_tab("/")
+  first.click("Daily")
+  play(first, "poodle")
+  first.close()
+  tab = open_tab("/")
+  wait(16h)
+  tab.reload()
+  expect title(tab) == "Daily 2027-03-02" and not is_enabled(tab, "Next sheet")
+  tab.click("Previous sheet")
+  expect title(tab) == "Daily 2027-03-01" and played_letters(tab) == "poodle"
+  play(tab, "amend feature plank outlaw")
+  expect title(tab) == "Daily 2027-03-01 Best: 5 words"
+  tab.click("Next puzzle")
+  expect title(tab) == "Daily 2027-03-02"
+}
+
+test "the dailies go back from any day, and forward as far as today" {
+  tab = open_tab("/")
+  tab.click("Daily")
+  tab.click("Previous sheet")
+  expect title(tab) == "Daily 2027-02-28"
+  tab.click("Next sheet")
+  expect title(tab) == "Daily 2027-03-01"
+  play(tab, "poodle amend feature plank outlaw")
+  expect tab.is_visible("Every pearl!") and not tab.is_visible("Next puzzle")
+  tab.visit("/?sheet=daily-2027-03-05")
+  expect not is_enabled(tab, "Next sheet")
+  tab.click("Previous sheet")
+  expect title(tab) == "Daily 2027-03-04" and not is_enabled(tab, "Next sheet")
+}
+
+test "a solved daily that's left open offers the next one at midnight" {
+  tab = open_tab("/?sheet=daily-2027-03-01")
+  play(tab, "poodle amend feature plank outlaw")
+  wait(time.Date { year: 2027, month: 3, day: 2 }.start_of_day() - Clock.now() - 1s)
+  expect not is_enabled(tab, "Next sheet") and not tab.is_visible("Next puzzle")
+  wait(2s)
+  expect is_enabled(tab, "Next sheet") and tab.is_visible("Next puzzle")
+  expect title(tab) == "Daily 2027-03-01 Best: 5 words"
 }
