@@ -1,7 +1,7 @@
 import random
 import test_tabs { open_blank_tab, wait, BrowserTab }
 import time
-import ./helpers { play, played_letters, title }
+import ./helpers { is_enabled, play, played_letters, title }
 
 with test_tabs
 
@@ -15,12 +15,27 @@ type Move =
   | come_back
   | follow_link
   | go_back
+  | previous_sheet
+  | next_sheet
 
 fn visit(address: Str, zone: Str) -> BrowserTab {
   tab = open_blank_tab()
   tab.set_time_zone(zone)
   tab.visit(address)
   tab
+}
+
+// The title that an arrow leads to. Dates are in the same order as their text.
+fn beside(title: Str, step: Int, today: Str) -> Text? {
+  match title.cut(' ') {
+    ("Daily", some(date)) if step < 0 or title < today =>
+      "Daily {try time.Date.parse(date)?.plus_days(step)}"
+    ("Hatchling" | "Elder", some(number)) => {
+      next = try number.to_int() + step
+      if next >= 1 { "{title.cut(' ').0} {next}" } else { none }
+    }
+    else => none
+  }
 }
 
 // The model knows a sheet by its title. `history` has the tab's sheets, with the open one last.
@@ -79,11 +94,23 @@ test "over many days, the page shows the sheet that the player asked for, with i
         tab.back()
         _ = history.pop()
       }
+      :previous_sheet => if beside(before, -1, today) is some(previous) {
+        tab.click("Previous sheet")
+        chosen = previous
+      }
+      :next_sheet => if beside(before, 1, today) is some(next) {
+        tab.click("Next sheet")
+        chosen = next
+      }
     }
 
     if chosen != before { history.push(chosen) }
     shown = history[history.size - 1]
     expect title(tab) == shown
     expect played_letters(tab) == (letters.get(shown) else "")
+    for (arrow, step) in [("Previous sheet", -1), ("Next sheet", 1)] {
+      leads_to = beside(shown, step, "Daily {time.date(Clock.now() + offset)}")
+      expect is_enabled(tab, arrow) == (leads_to is not none)
+    }
   }
 }
