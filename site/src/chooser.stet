@@ -54,7 +54,7 @@ pub view Kinds() {
 
 pub view SheetTitle() {
   <div class="sheet-title">
-    <Step to={saves.sheet.neighbor(-1)} label="Previous sheet">
+    <Step to={saves.previous} label="Previous sheet">
       <Icon name={icons.chevron_left}/>
     </Step>
     <h2>
@@ -63,7 +63,7 @@ pub view SheetTitle() {
         <small>" Best: {best.with_noun("word", "words")}"</small>
       }
     </h2>
-    <Step to={saves.sheet.neighbor(1)} label="Next sheet"><Icon name={icons.chevron_right}/></Step>
+    <Step to={saves.next} label="Next sheet"><Icon name={icons.chevron_right}/></Step>
   </div>
 }
 

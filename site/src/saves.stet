@@ -2,6 +2,7 @@
 import locale
 import router
 import storage
+import tab
 import time
 import ./notebook { Notebook }
 import ./round { Round }
@@ -18,8 +19,23 @@ pub live sheet = Sheet.from_key(router.query("sheet") else "") else @resumed
 // The player's own date.
 pub fn today() -> time.Date? { locale.local_date(Clock.now()) }
 
-pub fn open(next: Sheet) {
-  if next != @sheet { router.push("?sheet={next.key()}") }
+// The open sheet outlasts midnight, but the way to the next daily opens then.
+var shown_date = today()
+pub live previous = @sheet.neighbor(-1, @shown_date)
+pub live next = @sheet.neighbor(1, @shown_date)
+
+// One long wait for midnight would miss it if the device slept, or changed its zone.
+task follow_the_date {
+  restart on @sheet, tab.visible
+
+  loop {
+    @shown_date = today()
+    await sleep(1m - Duration.from_ms(Clock.now().ms().floor_mod(60_000)))
+  }
+}
+
+pub fn open(chosen: Sheet) {
+  if chosen != @sheet { router.push("?sheet={chosen.key()}") }
 }
 
 pub fn save(round: Round) {

@@ -41,7 +41,7 @@ pub view Result(puzzle: Puzzle) {
       "You took {words.with_noun("word", "words")}, which is {against_par(words, puzzle.par())}."
     </p>
     <div class="row">
-      if saves.sheet.neighbor(1) is some(next) {
+      if saves.next is some(next) {
         <button class="primary" on.click={saves.open(next)}>
           "Next puzzle"<Icon name={icons.arrow_right}/>
         </button>

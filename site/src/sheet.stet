@@ -57,16 +57,32 @@ pub fn Sheet.puzzle(self) -> Puzzle? {
   }
 }
 
-// The puzzle that's `step` further along in the same level, if there is one.
-pub fn Sheet.neighbor(self, step: Int) -> Sheet? {
+// The puzzle that's `step` further along in the same level, or that many days later, if there is
+// one. `today` is none if the browser can't tell.
+pub fn Sheet.neighbor(self, step: Int, today: time.Date?) -> Sheet? {
   claim match self {
     :numbered(level, number) if 1 <= number + step <= last_number => result
         is some(:numbered(its_level, its_number))
       and its_level == level
       and its_number == number + step
+    :daily(date) if date.plus_days(step) is some(day) => if step <= 0
+        or (today is some(last) and day <= last) {
+      result == Sheet.daily(day)
+    } else {
+      result is none
+    }
     else => result is none
   }
 
-  :numbered(level, number) = self else return none
-  :numbered(level, try Number.of(number + step))
+  // Going forward never gives away a puzzle before its day.
+  claim if step > 0 and result is some(:daily(day)) { today is some(last) and day <= last }
+
+  match self {
+    :numbered(level, number) => :numbered(level, try Number.of(number + step))
+    :daily(date) => {
+      day = try date.plus_days(step)
+      if step > 0 and day > try today { none } else { :daily(day) }
+    }
+    :doodle => none
+  }
 }

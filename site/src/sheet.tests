@@ -97,7 +97,22 @@ test "each day has a puzzle of its own" {
 }
 
 test "the numbers have two ends" {
-  expect first_sheet.neighbor(-1) is none
-    and first_sheet.neighbor(1) == Sheet.numbered(:hatchling, 2)
-  expect Sheet.numbered(:elder, last_number).neighbor(1) is none
+  expect first_sheet.neighbor(-1, none) is none
+    and first_sheet.neighbor(1, none) == Sheet.numbered(:hatchling, 2)
+  expect Sheet.numbered(:elder, last_number).neighbor(1, none) is none
+}
+
+fn step_from(date: Str, step: Int, today: Str) -> Text? {
+  Sheet.from_key("daily-{date}")?.neighbor(step, time.Date.parse(today))?.key()
+}
+
+test step_from {
+  "2028-03-01", -1, "2028-03-01" => "daily-2028-02-29"
+  "2027-12-31", 1, "2028-01-01"  => "daily-2028-01-01"
+  "2028-01-01", 1, "2028-01-01"  => none
+  "2028-01-02", 1, "2028-01-01"  => none
+  "9999-12-31", -1, "2028-01-01" => "daily-9999-12-30"
+  "0000-01-01", -1, "2028-01-01" => none
+  "2027-12-31", -1, "unknown"    => "daily-2027-12-30"
+  "2027-12-31", 1, "unknown"     => none
 }
