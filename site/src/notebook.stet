@@ -51,6 +51,36 @@ pub fn Notebook.write(edit self, sheet: Sheet, round: Round) {
   @last_played = sheet.key()
 }
 
+// This notebook with the games of a newer one put over it. Where both have a sheet, the newer words
+// stand, with the better result.
+pub fn Notebook.under(self, newer: Notebook) -> Notebook {
+  claim every key: Text {
+    match (@sheets.get(key), newer.sheets.get(key)) {
+      (some(earlier), some(later)) => result.sheets.get(key) is some(kept)
+        and kept.words == later.words
+        and is_the_better(kept.fewest_words, earlier.fewest_words, later.fewest_words)
+      (none, some(later)) => result.sheets.get(key) == later
+      (earlier, none) => result.sheets.get(key) == earlier
+    }
+  }
+
+  var both = Notebook { sheets: @sheets, last_played: newer.last_played }
+  for key, later in newer.sheets {
+    fewest_words = better(@sheets.get(key)?.fewest_words, later.fewest_words)
+    both.sheets[key] = Progress { words: later.words, fewest_words }
+  }
+
+  both
+}
+
+spec fn is_the_better(best: Int?, a: Int?, b: Int?) -> Bool {
+  (best == a or best == b)
+    and (if a is some(count) { best is some(it) and it <= count })
+    and (if b is some(count) { best is some(it) and it <= count })
+}
+
+fn better(a: Int?, b: Int?) -> Int? { min(a else return b, b else return a) }
+
 // The sheet for a visit whose address names none. `today` is none if the browser can't tell.
 pub fn Notebook.sheet_to_resume(self, today: time.Date?) -> Sheet {
   spec played = Sheet.from_key(@last_played)

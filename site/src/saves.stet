@@ -1,4 +1,5 @@
 // Which sheet is open, and what's been saved for each.
+import json
 import locale
 import router
 import storage
@@ -8,11 +9,22 @@ import ./notebook { Notebook }
 import ./round { Round }
 import ./sheet { Sheet }
 
-live slot = storage.slot("paper-dragon", Notebook {})
-pub live notebook = @slot.value
+const key = "paper-dragon"
+
+// Once a save has failed, a slot stops hearing other tabs, and won't change what they've saved. So
+// this one only writes, and tells the player if it can't.
+live slot = storage.slot(key, Notebook {})
+live other_tabs = storage.watch(key, on.outside_change: @stored = read_stored())
+
+var stored = read_stored()
+
+// The sheets that this tab has played since its last save that worked.
+var unsaved = Notebook {}
+
+pub live notebook = @stored.under(@unsaved)
 
 // This is read once, so that neither midnight nor playing in another tab changes the open sheet.
-var resumed = @slot.value.sheet_to_resume(today())
+var resumed = @stored.sheet_to_resume(today())
 
 pub live sheet = Sheet.from_key(router.query("sheet") else "") else @resumed
 
@@ -39,6 +51,15 @@ pub fn open(chosen: Sheet) {
 }
 
 pub fn save(round: Round) {
-  open_sheet = @sheet
-  @slot.change(it => it.write(open_sheet, round))
+  @stored = read_stored()
+  @unsaved.write(@sheet, round)
+  @slot.set(@notebook)
+  if @slot.has_failed { return }
+  @stored = @notebook
+  @unsaved = Notebook {}
+}
+
+fn read_stored() -> Notebook {
+  text = Storage.get(:local, key) else return Notebook {}
+  json.try_decode<Notebook>(text) else Notebook {}
 }
