@@ -1,4 +1,4 @@
-// What the page keeps when its storage fails.
+// What the page keeps when a save fails, or the saved text is damaged.
 import random
 import test_tabs { css, open_tab, BrowserTab }
 import ./helpers { play, played_letters, title }
@@ -38,6 +38,71 @@ test "if both tabs played a sheet, the last save's words stand, with the better 
   second.reload()
   expect title(second) == "Hatchling 1 Best: 2 words"
   expect played_letters(second) == unsaved.replace(" ", "")
+}
+
+const notice = "Some saved games couldn't be read."
+
+fn open_with(saved: Str) -> BrowserTab {
+  tab = open_tab("/")
+  tab.store(:local, "paper-dragon", saved)
+  tab.reload()
+  tab
+}
+
+const one_damaged = `{"sheets":{"elder-2":{"words":["paper","tiger"],"fewest_words":11},`
+  + `"doodle":{"words":7}},"last_played":"elder-2"}`
+
+test "a damaged entry costs only its own sheet, and the player is told" {
+  tab = open_with(one_damaged)
+  expect title(tab) == "Elder 2 Best: 11 words" and played_letters(tab) == "papertiger"
+  expect tab.is_visible(notice)
+  tab.click("Doodle")
+  expect played_letters(tab) == ""
+  play(tab, "cat")
+  tab.reload()
+  expect played_letters(tab) == "cat" and not tab.is_visible(notice)
+  expect tab.stored(:local, "paper-dragon.unread") == one_damaged
+  tab.visit("/?sheet=elder-2")
+  expect title(tab) == "Elder 2 Best: 11 words" and played_letters(tab) == "papertiger"
+}
+
+test "the player is told too when no game can be read, but not on a first visit" {
+  expect not open_tab("/").is_visible(notice)
+  saved = each(`{"sheets":{"elder-2":{"wor`, "")
+  tab = open_with(saved)
+  expect title(tab) == "Hatchling 1" and played_letters(tab) == "" and tab.is_visible(notice)
+  play(tab, "cat")
+  expect tab.stored(:local, "paper-dragon.unread") == saved
+}
+
+test "damage is set aside by the first save that works, and costs no more for one that fails" {
+  tab = open_with(one_damaged)
+  tab.click("Doodle")
+  tab.set_storage_full(true)
+  play(tab, "paper")
+  expect says_unsaved(tab) and tab.stored(:local, "paper-dragon") == one_damaged
+  tab.set_storage_full(false)
+  play(tab, "tiger")
+  tab.reload()
+  expect played_letters(tab) == "papertiger"
+  expect tab.stored(:local, "paper-dragon.unread") == one_damaged
+  tab.visit("/?sheet=elder-2")
+  expect title(tab) == "Elder 2 Best: 11 words" and played_letters(tab) == "papertiger"
+}
+
+test "a tab that's open when the text is damaged saves the games that it knew, with the rest" {
+  tab = open_tab("/?sheet=doodle")
+  play(tab, "paper")
+  tab.click("Drake")
+  cut_off = one_damaged.first_bytes(one_damaged.size - 30)
+  tab.store(:local, "paper-dragon", cut_off, is_heard: each(true, false))
+  play(tab, "cat")
+  expect tab.texts(css("body")).join("").split_text(notice).list().size == 2
+  expect tab.stored(:local, "paper-dragon.unread") == cut_off
+  for (key, letters) in [("drake-1", "cat"), ("doodle", "paper"), ("elder-2", "papertiger")] {
+    tab.visit("/?sheet={key}")
+    expect played_letters(tab) == letters
+  }
 }
 
 // The model is of Hatchling 1 and 2. It's written from the README, and uses none of the game's
