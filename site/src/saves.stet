@@ -7,6 +7,7 @@ import tab
 import time
 import ./notebook { Notebook }
 import ./round { Round }
+import ./salvage { salvage }
 import ./sheet { Sheet }
 
 const key = "paper-dragon"
@@ -61,5 +62,5 @@ pub fn save(round: Round) {
 
 fn read_stored() -> Notebook {
   text = Storage.get(:local, key) else return Notebook {}
-  json.try_decode<Notebook>(text) else Notebook {}
+  json.try_decode<Notebook>(text) else salvage(text)
 }

@@ -1,0 +1,85 @@
+import json
+import ./notebook { Progress }
+
+const games: List<(Text, Progress)> = [
+  ("elder-2", Progress { words: ["paper", "tiger"], fewest_words: 11 }),
+  ("doodle", Progress { words: ["doodle", "sheets", "words"] }),
+  ("daily-2027-03-01", Progress { fewest_words: 5 }),
+  ("hatchling-9999", Progress { words: ["a"] }),
+]
+
+fn entry(game: (Text, Progress)) -> Text { "{json.quote(game.0)}:{json.encode(game.1)}" }
+
+fn text_of(entries: [Text]) -> Text {
+  `{"sheets":{` + entries.join(",") + `},"last_played":"doodle"}`
+}
+
+// So the tests here damage the text that the page really writes.
+expect text_of(games.map(entry))
+  == json.encode(Notebook { sheets: Map.of(games, game => game), last_played: "doodle" })
+
+const scraps = [
+  "\{",
+  "}",
+  "[",
+  "]",
+  "\"",
+  ":",
+  ",",
+  "\\",
+  " ",
+  "7",
+  "null",
+  "é",
+  "\"words\":",
+  "\{}",
+]
+
+type Position = Int where 0 <= it < games.size
+type Scrap = Int where 0 <= it < scraps.size
+
+test "whatever befalls one entry, every other sheet is as it was" (
+  victim: Position,
+  from: u8,
+  size: u8,
+  junk: List<Scrap>,
+) {
+  var entries = games.map(entry)
+  whole = copy entries[victim]
+  start = Int(from) % (whole.size + 1)
+  end = min(start + size, whole.size)
+  entries[victim] = whole[..start] + junk.map(i => scraps[i]).join("") + whole[end..]
+  found = salvage(text_of(entries))
+  for i, (key, progress) in games {
+    if i != victim { expect found.sheets.get(key) == progress }
+  }
+
+  expect found.last_played == "doodle"
+}
+
+test "text that's cut off anywhere keeps just the entries before the cut" {
+  text = text_of(games.map(entry))
+  kept = text.first_bytes(each(0..text.size))
+  expect salvage(kept).sheets == Map.of(games.filter(it => kept.contains(entry(it))), it => it)
+}
+
+test "an entry of the wrong shape is left out whole, however the text is spaced" {
+  wrong = each(
+    "7",
+    "null",
+    `"cat"`,
+    `[{"words":["cat"]}]`,
+    `{"words":7,"fewest_words":3}`,
+    `{"words":["cat",7]}`,
+    `{"words":{"words":["cat"]}}`,
+    `{"words":["cat"],"fewest_words":"3"}`,
+  )
+  text = text_of([`"drake-1":` + wrong] + games.map(entry))
+  found = salvage(each(text, json.pretty(text)))
+  expect found.sheets == Map.of(games, game => game) and found.last_played == "doodle"
+}
+
+test "a field from a later version, or a damaged last_played, costs no game" {
+  found = salvage(`{"last_played":7,"sheets":{"doodle":{"pen":{"ink":1},"words":["cat"]}}}`)
+  expect found.sheets.keys() == ["doodle"] and found.progress(:doodle).words == ["cat"]
+}
