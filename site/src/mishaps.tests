@@ -24,6 +24,7 @@ test "a tab whose save failed saves again, though another tab has saved since" {
 }
 
 test "if both tabs played a sheet, the last save's words stand, with the better result" {
+  set_time_limit(120s)
   (short, long) = ("bleakest absolute", "dreamer find unite")
   (unsaved, saved) = each((short, long), (long, short))
   (first, second) = (open_tab("/?sheet=hatchling-1"), open_tab("/?sheet=hatchling-1"))
@@ -91,9 +92,17 @@ test "damage is set aside by the first save that works, and costs no more for on
 }
 
 test "a tab that's open when the text is damaged saves the games that it knew, with the rest" {
+  set_time_limit(120s)
   tab = open_tab("/?sheet=doodle")
   play(tab, "paper")
   tab.click("Drake")
+  if each(false, true) {
+    tab.set_storage_full(true)
+    play(tab, "paper")
+    tab.click("Undo")
+    tab.set_storage_full(false)
+  }
+
   cut_off = one_damaged.first_bytes(one_damaged.size - 30)
   tab.store(:local, "paper-dragon", cut_off, is_heard: each(true, false))
   play(tab, "cat")

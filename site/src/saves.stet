@@ -5,6 +5,7 @@ import router
 import storage
 import tab
 import time
+import widgets/toasts
 import ./notebook { Notebook }
 import ./round { Round }
 import ./salvage { salvage }
@@ -13,19 +14,21 @@ import ./sheet { Sheet }
 const key = "paper-dragon"
 
 // Once a save has failed, a slot stops hearing other tabs, and won't change what they've saved. So
-// this one only writes, and tells the player if it can't.
+// this one only writes. It sets damaged text aside first, and tells the player if it can't save.
 live slot = storage.slot(key, Notebook {})
-live other_tabs = storage.watch(key, on.outside_change: @stored = read_stored())
+live other_tabs = storage.watch(key, on.outside_change: @stored = read_over(@stored))
 
-var stored = read_stored()
+data Stored { notebook: Notebook = Notebook {}, last_damaged_text: Text? = none }
+
+var stored = read_over(Stored {})
 
 // The sheets that this tab has played since its last save that worked.
 var unsaved = Notebook {}
 
-pub live notebook = @stored.under(@unsaved)
+pub live notebook = @stored.notebook.under(@unsaved)
 
 // This is read once, so that neither midnight nor playing in another tab changes the open sheet.
-var resumed = @stored.sheet_to_resume(today())
+var resumed = @stored.notebook.sheet_to_resume(today())
 
 pub live sheet = Sheet.from_key(router.query("sheet") else "") else @resumed
 
@@ -52,15 +55,28 @@ pub fn open(chosen: Sheet) {
 }
 
 pub fn save(round: Round) {
-  @stored = read_stored()
+  @stored = read_over(@stored)
   @unsaved.write(@sheet, round)
   @slot.set(@notebook)
-  if @slot.has_failed { return }
-  @stored = @notebook
+
+  // Over damaged text, a slot skips a save that's the same as the last value that it could read.
+  if @slot.has_failed or @slot.is_unreadable { return }
+  @stored.notebook = @notebook
   @unsaved = Notebook {}
 }
 
-fn read_stored() -> Notebook {
-  text = Storage.get(:local, key) else return Notebook {}
-  json.try_decode<Notebook>(text) else salvage(text)
+// Damaged text takes away none of the games that this tab has already read.
+fn read_over(known: Stored) -> Stored {
+  text = Storage.get(:local, key) else return Stored { ..known, notebook: Notebook {} }
+  match json.try_decode<Notebook>(text) {
+    some(whole) => Stored { ..known, notebook: whole }
+    none => Stored { notebook: known.notebook.under(salvage(text)), last_damaged_text: text }
+  }
+}
+
+task tell_of_damage {
+  restart on @stored.last_damaged_text
+
+  if @stored.last_damaged_text is none { return }
+  toasts.show("Some saved games couldn't be read.", kind: :warning, duration: 0s)
 }
