@@ -80,6 +80,14 @@ test "capitals are accepted, and other characters are dropped" {
   expect tab.value("Your word") == "papr"
 }
 
+test "an accent doesn't change the word" {
+  tab = open_tab("/?sheet=doodle")
+  (text, played, left) =
+    each(("PURÉE ", "puree", ""), ("naïve ", "naive", ""), ("CAFÉ", "", "cafe"))
+  each(tab.type("Your word", text), tab.paste("Your word", text))
+  expect played_letters(tab) == played and tab.value("Your word") == left
+}
+
 test "every letter can be typed, and so can the longest word" {
   tab = open_tab("/?sheet=doodle")
   for half in ["abcdefghijklm", "nopqrstuvwxyz"] {
