@@ -1,4 +1,5 @@
 import test_tabs { css, open_tab }
+import unicode
 import ./helpers { advice, letters, play, played_letters, score }
 
 with test_tabs
@@ -86,6 +87,35 @@ test "an accent doesn't change the word" {
     each(("PURÉE ", "puree", ""), ("naïve ", "naive", ""), ("CAFÉ", "", "cafe"))
   each(tab.type("Your word", text), tab.paste("Your word", text))
   expect played_letters(tab) == played and tab.value("Your word") == left
+}
+
+// Unicode says what each letter is without its accent. It may come as one character or as two.
+test "each accented Latin-1 letter is read as its plain one, and the rest are still dropped" {
+  set_time_limit(120s)
+  tab = open_tab("/?sheet=doodle")
+  for some_letters in ["àáâãäåçèéêëìíî", "ïñòóôõöùúûüýÿ"] {
+    plain = unicode.nfd(some_letters).bytes.filter(it => it is 'a'..='z').utf8_lossy()
+    expect plain.size == some_letters.char_count()
+    for text in [some_letters, unicode.upper(some_letters), unicode.nfd(some_letters)] {
+      tab.type("Your word", "")
+      tab.paste("Your word", text)
+      expect tab.value("Your word") == plain
+    }
+  }
+
+  tab.type("Your word", "aæÆðÐøØþÞßœšŠāığ×÷\u{212a}\u{212b}z")
+  expect tab.value("Your word") == "az"
+}
+
+test "an accented letter does what a plain one does, wherever the focus and the caret are" {
+  tab = open_tab("/?sheet=doodle")
+  key = each("e", "é", "É")
+  tab.focus("Fold")
+  tab.press(key)
+  expect tab.is_focused("Your word") and tab.value("Your word") == "e"
+  tab.type("Your word", "pe")
+  for it in ["left", key, "r"] { tab.press(it) }
+  expect tab.value("Your word") == "pere"
 }
 
 test "every letter can be typed, and so can the longest word" {
