@@ -12,6 +12,7 @@ import ./picture { Picture }
 import ./saves
 import ./score { Result, Score }
 import ./story { Story }
+import ./typing { plain_letter }
 
 // Every handler saves through `saves.save`. It's only tested that this goes on to the notebook's
 // `write`, whose claims protect the other sheets and the best results.
@@ -62,5 +63,5 @@ view Desk() {
 // A letter goes into the word, wherever the focus was.
 fn steer_to_field(event: KeyEvent) {
   if event.in_text_field or event.ctrl or event.meta or event.alt { return }
-  if event.key.size == 1 and event.key[0] is 'a'..='z' | 'A'..='Z' { Window.focus("word") }
+  if event.key.chars.list() is [char] and plain_letter(char) is not none { Window.focus("word") }
 }

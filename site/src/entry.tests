@@ -77,7 +77,7 @@ test "a misspelled ending is refused, and so is an everyday word that collides" 
 
 test "capitals are accepted, and other characters are dropped" {
   tab = open_tab("/?sheet=drake-1")
-  tab.type("Your word", "Pa-p3ér!")
+  tab.type("Your word", "Pa-p3ør!")
   expect tab.value("Your word") == "papr"
 }
 

@@ -7,6 +7,7 @@ import ./grid { Corner }
 import ./hint { hint }
 import ./round { Round }
 import ./saves
+import ./typing { plain_letter }
 
 const longest_draft = 20
 
@@ -45,7 +46,7 @@ task hide_route {
 // A space plays the word before it, so a whole phrase can be typed or pasted. The first word
 // that's refused stays in the field. Whatever follows that, or the last pearl, is dropped.
 pub fn type_in(text: Str) {
-  parts = with_plain_spaces(text).lower_ascii().split(' ').list()
+  parts = in_plain_type(text).split(' ').list()
 
   // A phone may send no key for its space bar, and then a space inside the draft arrives here.
   if parts.size == 2 and parts.join("") == @draft {
@@ -68,10 +69,10 @@ fn set_draft(text: Str) {
   @refusals = 0
 }
 
-fn with_plain_spaces(text: Str) -> Text {
+fn in_plain_type(text: Str) -> Text {
   var plain = ""
   for char in text.chars {
-    plain.push_char(if char.is_space() { ' ' } else { char })
+    plain.push_char(if char.is_space() { ' ' } else { plain_letter(char) else char })
   }
 
   plain
