@@ -54,6 +54,11 @@ pub fn Bounds.holds(self, corner: Corner) -> Bool {
   @left <= corner.x <= @right and @top <= corner.y <= @bottom
 }
 
+// These two count corners, and not steps.
+pub fn Bounds.width(self) -> Int { @right - @left + 1 }
+
+pub fn Bounds.area(self) -> Int { @width() * (@bottom - @top + 1) }
+
 // The length of the longer side.
 pub fn Bounds.span(self) -> Int { max(@right - @left, @bottom - @top) }
 

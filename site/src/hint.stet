@@ -1,17 +1,19 @@
 // Picks a word for a player who's stuck.
+import ./chart { Chart }
 import ./dragon { Dragon, goes_on_with }
-import ./grid { Bounds, Corner, Heading }
-import ./lexicon { all_words }
+import ./grid { Bounds }
+import ./lexicon { all_words, longest_word }
 import ./puzzle { Puzzle }
-import ./strip { Strip, tail, turn_for }
+import ./strip { tail, turn_for }
 
 // Exploring the grid is too slow to do for every word. It's done for a shortlist, until enough of
 // those have a clear way.
 const shortlist_size = 120
 const enough_words = 16
 
-// A longer strip is slower to search from, so each search for a word costs as much as its letters.
-const search_budget = 3000
+// What one hint may spend. Each search for a word costs as much as the strip's letters, and each
+// word that it weighs costs the corners of the rectangle around the dragon.
+data Budget { letters: Int = 3000, corners: Int = 4_000_000 }
 
 // Off the route, a word is offered only if the hints after it would finish the puzzle.
 pub fn hint(puzzle: Puzzle, dragon: Dragon) -> Text? {
@@ -36,8 +38,8 @@ pub fn hint(puzzle: Puzzle, dragon: Dragon) -> Text? {
   route = puzzle.route.words
   if played < route.size and route[..played] == dragon.words { return route[played] }
 
-  var budget = search_budget
-  for word in best_words(puzzle, dragon) {
+  var budget = Budget {}
+  for word in best_words(puzzle, dragon, edit budget) {
     if play_out(puzzle, dragon, word, edit budget) is not none { return word }
   }
 
@@ -46,7 +48,7 @@ pub fn hint(puzzle: Puzzle, dragon: Dragon) -> Text? {
 
 // Plays `first`, and then the best word each time. The next hint tries that same word first, with a
 // full budget, so it keeps to this way.
-fn play_out(puzzle: Puzzle, dragon: Dragon, first: Str, edit budget: Int) -> Dragon? {
+fn play_out(puzzle: Puzzle, dragon: Dragon, first: Str, edit budget: Budget) -> Dragon? {
   claim if result is some(whole) {
     goes_on_with(whole, dragon, first) and puzzle.is_solved_by(whole.strip)
   }
@@ -54,9 +56,9 @@ fn play_out(puzzle: Puzzle, dragon: Dragon, first: Str, edit budget: Int) -> Dra
   var longer = copy dragon
   if longer.add(first) is not none { panic("a shortlisted word was refused") }
   while not puzzle.is_solved_by(longer.strip) {
-    budget -= longer.strip.folds.size
-    if budget < 0 { return none }
-    next = try best_words(puzzle, longer).first()
+    budget.letters -= longer.strip.folds.size
+    if budget.letters < 0 { return none }
+    next = try best_words(puzzle, longer, edit budget).first()
     if longer.add(next) is not none { panic("a shortlisted word was refused") }
   }
 
@@ -64,8 +66,8 @@ fn play_out(puzzle: Puzzle, dragon: Dragon, first: Str, edit budget: Int) -> Dra
 }
 
 // Words that leave a clear way to each pearl. The first gathers the most, and ends nearest the
-// next.
-fn best_words(puzzle: Puzzle, dragon: Dragon) -> List<Text> {
+// next. There are none if the budget runs out, so that it has no say in which is first.
+fn best_words(puzzle: Puzzle, dragon: Dragon, edit budget: Budget) -> List<Text> {
   claim every word in result { dragon.accepts(word) }
 
   var rated = List<(Size, Int, Size, Text)>()
@@ -75,7 +77,10 @@ fn best_words(puzzle: Puzzle, dragon: Dragon) -> List<Text> {
     if rated.size == enough_words { break }
     strip = dragon.try_out(word).strip
     left = puzzle.pearls_left(strip)
-    steps = steps_to_nearest(strip, left) else continue
+    bounds = Bounds.around(tail, strip.corners() + left).widened(3)
+    budget.corners -= bounds.area()
+    if budget.corners < 0 { return [] }
+    steps = Chart(strip, bounds).steps_to_nearest(left) else continue
     rated.push((left.size, steps, word.size, word))
   }
 
@@ -86,43 +91,30 @@ fn best_words(puzzle: Puzzle, dragon: Dragon) -> List<Text> {
 fn shortlist(puzzle: Puzzle, dragon: Dragon) -> List<Text> {
   claim every word in result { dragon.accepts(word) }
 
-  var paths = Map<List<Bool>, Text>()
+  chart = Chart(dragon.strip, Bounds.around(dragon.strip.head(), []).widened(longest_word))
+  pearls = puzzle.pearls_left(dragon.strip)
+  var paths = Set<Int>(), rated = List<((Size, Int, Size), Text)>()
   for word in all_words() {
-    invariant every _, found in paths { dragon.accepts(found) }
-
-    path = word.bytes.map(letter => turn_for(letter) == :left)
-    if not paths.has(path) and dragon.accepts(word) { paths[path] = word }
+    path = path_number(word)
+    if paths.has(path) { continue }
+    course = chart.course_of(word) else continue
+    paths.add(path)
+    left = pearls.filter(pearl => not course.corners.has(pearl))
+    distance = left.map(pearl => pearl.distance(course.ahead)).min() else 0
+    rated.push(((left.size, distance, word.size), word))
   }
 
-  var words = paths.values().sorted_by(word => {
-    strip = dragon.try_out(word).strip
-    left = puzzle.pearls_left(strip)
-    (left.size, left.map(pearl => pearl.distance(strip.ahead())).min() else 0, word.size)
-  })
+  rated.sort_by(rating => rating.0)
+  rated.truncate(shortlist_size)
 
-  words.truncate(shortlist_size)
-  words
+  // The chart only proposes, and the rules decide.
+  rated.map(rating => rating.1).filter(word => dragon.accepts(word))
 }
 
-// This is none if any of the pearls is walled off.
-fn steps_to_nearest(strip: Strip, pearls: [Corner]) -> Int? {
-  steps = explore(strip, Bounds.around(tail, strip.corners() + pearls).widened(3))
-  if not pearls.all(pearl => steps.has(pearl)) { return none }
-  pearls.filter_map(pearl => steps.get(pearl)).min() else 0
-}
+// Two words have the same number just when they fold the same way.
+fn path_number(word: Str) -> Int {
+  var number = 1
+  for letter in word.bytes { number = 2 * number + Int(turn_for(letter)) }
 
-// How many letters it would take to reach each corner, by way of empty corners alone.
-fn explore(strip: Strip, bounds: Bounds) -> Map<Corner, Int> {
-  occupied = Set.of(strip.corners() + [tail])
-  var steps = Map<Corner, Int>(), queue = Deque<(Corner, Heading, Int)>()
-  queue.push_back((strip.ahead(), strip.heading(), 1))
-  while queue.pop_front() is some((corner, arriving, count)) {
-    if steps.has(corner) or occupied.has(corner) or not bounds.holds(corner) { continue }
-    steps[corner] = count
-    for leaving in [arriving.turned(:left), arriving.turned(:right)] {
-      queue.push_back((corner.step(leaving), leaving, count + 1))
-    }
-  }
-
-  steps
+  number
 }

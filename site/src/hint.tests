@@ -51,3 +51,13 @@ test "most first words get a hint, and hints that have begun go on to the last p
 
   expect helped >= 10
 }
+
+test "hints bring a dragon back from 22 words away, and give up on one that's 200 away" {
+  set_time_limit(120s)
+  puzzle = set_puzzle(:hatchling, 1)
+  expect hint(puzzle, Dragon.from_words(List.filled(200, "potato"))) is none
+  var dragon = Dragon.from_words(List.filled(22, "potato"))
+  while not puzzle.is_solved_by(dragon.strip) {
+    expect dragon.add(hint(puzzle, dragon) else panic("there's no hint")) is none
+  }
+}

@@ -22,6 +22,8 @@ const lexicon: WordList = build_list()
 // Every word that may be played, in alphabetical order.
 pub fn all_words() -> [Text] { lexicon.words }
 
+pub const longest_word: Int = lexicon.words.map(word => word.size).max() else 0
+
 // Plain words of a middling length, from which the program spells its own routes.
 pub const everyday_words: List<Text> = WordList(
   [nouns, verbs, irregular_verbs, adjectives].flat_map(stems).filter(word => 4 <= word.size <= 7)
