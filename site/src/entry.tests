@@ -66,6 +66,13 @@ test "everyday words are taken, with their endings" {
   expect played_letters(tab) == word and score(tab)[0] == "{size}"
 }
 
+test "less common words are taken too" {
+  word = each("tern", "terns", "banal", "atoning", "cameos")
+  tab = open_tab("/?sheet=doodle")
+  play(tab, word)
+  expect played_letters(tab) == word
+}
+
 test "a misspelled ending is refused, and so is an everyday word that collides" {
   tab = open_tab("/?sheet=doodle")
   play(tab, "riged")

@@ -38,6 +38,19 @@ test "the words that a player missed are listed, in each of their forms" {
   expect unlisted(words) == []
 }
 
+test "the less common words that a player missed are listed, with no misspelled forms" {
+  right = """
+    adder adders atone atones atoned atoning banal cameo cameos cliche cliches cliched dais daises
+    ennui ethos facade facades fiance fiances fiancee fiancees laden nadir nadirs nave naves onus
+    onuses opine opines opined opining opus opuses opera ovate pinata pinatas pique piques piqued
+    piquing pithy pithier pithiest saute sautes sauteed sauteing stoat stoats tern terns usurp
+    usurps usurped usurping vapid
+    """
+  wrong = "atoneing banals cameoes ennuis ladens opineing piqueing pithyer sauting usurpped vapids"
+  expect unlisted(right) == []
+  expect wrong.words().list().filter(word => is_listed(word)) == []
+}
+
 // This was written apart from the stems. Keep it so, and don't make either from the other.
 const common_words: Str = embed "samples/common_words.txt"
 
