@@ -4,7 +4,8 @@ deft dingy dire dodgy dowdy drab drowsy dumb dusky earthy edgy fatty feisty fish
 fleshy flimsy floppy foamy foul frank frilly frisky frothy fruity gaudy geeky glib glum godly goofy
 gory grainy grave grimy groggy gross grouchy grubby gummy gusty hefty hip homely husky icky iffy
 jazzy jerky lacy lanky leaky lengthy lewd limp loopy lousy lowly mangy manly meaty mellow milky
-minty moldy mushy musky musty needy nerdy nifty perky pesky petty phony picky plush posh prim pudgy
+minty moldy mushy musky musty needy nerdy nifty perky
+pesky petty phony picky pithy plush posh prim pudgy
 puny pushy queasy racy rash raspy remote rowdy ruddy runny sappy sassy saucy scruffy seedy severe
 sheer shifty shoddy showy sickly sleazy slushy smoggy snappy snazzy sooty soupy spongy sporty spotty
 springy squeaky steamy stingy stinky stocky stringy stupid sulky surly sweaty tacky tardy tart taut

@@ -1,5 +1,5 @@
 abbreviation abode abortion abstract abyss accommodation accomplishment accountant accusation
-achievement acquaintance acquisition activist ad adage adaptation adapter addiction addition
+achievement acquaintance acquisition activist ad adage adaptation adapter adder addiction addition
 adjective adjustment admin administration administrator admission adoption advantage advertisement
 adviser advisor aerial aeroplane agony agreement aide airplane alcohol alcoholic ale alias alibi
 allegation allergy alliance allowance alloy aloe alternative alto ambassador ambulance amendment
@@ -14,11 +14,12 @@ blackboard blazer blender blessing blimp blip blister bloc bloke blond blonde bl
 boa bodyguard boiler bookcase bookshop bookstore boon booster bosom bot bound bout bowel boxer
 boyfriend bra brat brawl bray breakdown breakthrough breast briefcase brig brochure broker bronze
 browser brute buffer buffet buggy builder bulge bulletin bumper bureau burner burr buyer bye cache
-cadet cafeteria calculation calculator caller calorie cam camper cancer candidate capability
+cadet cafeteria calculation calculator caller calorie cam cameo camper cancer candidate capability
 capacity caption carat carb cargo carrier cashier casino cask casualty catalog catalogue catcher
 celebration celebrity cemetery certificate championship chap characteristic chasm checkout cheque
 chum chunk chute cigar cigarette circumstance citrus civilian civilization classic classmate cleaner
-clearing cleat cleft climber clod closure clump coal coalition coaster cob cocoa cog cola collection
+clearing cleat cleft cliche climber clod closure clump
+coal coalition coaster cob cocoa cog cola collection
 collector collision colon colonel colt coma combat combination comedian commander commentary
 commercial commissioner commitment commodity communication compact companion comparison competition
 competitor complaint complex complication component composer composition compound concentration
@@ -29,7 +30,8 @@ content contractor contribution controller controversy convenience convention co
 conversion conviction cooker cooler coop corporation corpse correction correspondent cosmetic
 counselor coup courtyard cowl coworker crag craze creditor creed crepe criminal criticism crossing
 crossword cruelty crutch crypt cud cuisine cult cur curd curio currency curriculum cursor cusp
-cutter cyclist cynic cyst daddy daily dale dame dandy darling database daydream dealer dean dear
+cutter cyclist cynic cyst daddy daily dais dale
+dame dandy darling database daydream dealer dean dear
 death decimal declaration decoration decoy decree defect defence defendant defender defense deficit
 definition deity deli delivery dell delta demo democracy democrat demonstration denial density
 department departure depot depression description designer desktop destination detour developer
@@ -43,8 +45,10 @@ emergency emission emoji employer engagement enquiry enterprise entertainment en
 entrepreneur environment envoy eon epic equivalent essence essential establishment ethic euro
 evaluation evergreen evil ewe examination exception executive exhibition existence expectation
 expedition explanation exploration explorer explosion explosive expo exposure expression extension
-exterior facet facility faculty fad fair farce farewell fat favorite favourite feat felon femur fen
-fertilizer fetus fiber fibre filly final finder fingernail fingerprint fir firefighter fireplace
+exterior facade facet facility faculty fad fair farce
+farewell fat favorite favourite feat felon femur fen
+fertilizer fetus fiance fiancee fiber fibre filly
+final finder fingernail fingerprint fir firefighter fireplace
 fiver flair flan flashlight flat fleck fleece flier flint fluke flyer fob follower folly font
 footprint footstep foray ford foreigner formation forte foundation founder fowl foyer framework
 franc franchise fraud freak freeway frequency friday friendship frill frock frond frustration fudge
@@ -74,17 +78,20 @@ medic medical medication medium membership memoir memorial mentor mesa metaphor 
 microscope microwave midge migrant migration milestone military millionaire mini miniature minimum
 minister ministry mink minority minus mirage mire miser misery missile mite mitt mixer mobile mocha
 module mogul molar molecule mommy monday mortal mortgage mosquito mote motif motivation motorbike
-motorcycle motorway motto moustache mower muff mulch murderer musical mustache mustard mutt nacho
-nanny nape narrative narrator national nationality navel necessity negative negotiation neighborhood
+motorcycle motorway motto moustache mower muff mulch
+murderer musical mustache mustard mutt nacho nadir
+nanny nape narrative narrator national nationality
+nave navel necessity negative negotiation neighborhood
 neighbour neighbourhood nerd newborn newcomer newsletter nib niche nickname nit node nomination
 nominee noose norm novelist novelty novice nub nude nuisance nutrient nylon oaf objection objective
 obligation observation observer obsession occupation occurrence oddity odyssey offence offender
-offense offering official opener operation operator opportunity opposite opposition optic
+offense offering official onus opener operation operator opportunity opposite opposition optic opus
 organisation organism organization organizer original outbreak outlook outrage outsider ovary
 overview oxide pact paddy padre pagan pal pang papa parameter parchment parka parliament participant
 particle partnership patent pathway patron patty payee payer payroll pedestrian pension people
 percentage perception performance performer perm permission personality perspective pest petition
-pew pharmacy philosopher philosophy photographer physician physicist picker pickup piggy pink pinky
+pew pharmacy philosopher philosophy photographer physician
+physicist picker pickup piggy pinata pink pinky
 pip pipeline pistol pita placement plaid plain plait plaque playground plea ploy plugin plumber
 plural plus podcast poker politician polka polyp pope population popup portfolio positive posse
 possession possibility postcard posture potential pox pram precaution predator prediction preference
@@ -111,13 +118,14 @@ sitter skater skier skiff skit skyline skyscraper slacker slat slave sleeper sle
 smartphone smock smoker snapshot sniper snob sod sole solid solo sonar sore spa spasm spec special
 specialist specialty specification specimen speck spectacle spectator spelling spoke spore spotlight
 spreadsheet spree spud squall staircase starter statistic status steel stereo stereotype sticker
-still stint stocking strait strawberry stretcher stroller stud sty sub submarine submission
+still stint stoat stocking strait strawberry stretcher stroller stud sty sub submarine submission
 subscription subsidy successor sucker suffix suggestion suicide suite suitor sunday superior
 supermarket supervisor supplement supplier supporter surgery surplus surrounding survivor suspension
 suspicion sweet swig swimmer sympathy symptom syndrome synod synonym syringe tabby tablespoon taboo
 taco tactic takeover talker tango tanker tarp tattoo taxpayer teammate technician technique
 technology teen television temperature template temptation tenant tendency tender tenet tenor
-tension terminal terrain terrorist tester testimony textbook theft therapist therapy thermometer
+tension terminal tern terrain terrorist tester
+testimony textbook theft therapist therapy thermometer
 thong threshold thriller thug thunderstorm thursday tic tier tiff timetable tissue titan toaster
 toenail toga tome tonne toothbrush tornado torso tot tournament toxin tracker tract trader trainer
 trance transaction transformation transit transition translation translator transmission trauma

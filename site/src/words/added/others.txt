@@ -6,14 +6,15 @@ alright altogether aluminium aluminum amazement ambiguous ambitious amen amidst 
 analysis analytical annually anonymous anti anxiously anymore anytime apparent apparently applause
 appreciation appropriate approximately arbitrary arithmetic arrogant artificial artistic artwork
 askew assistance astronomy athletic athletics atomic atop attendance attractive authentic automatic
-automatically availability awareness awash awfully awoken aye baa backwards bacteria bade bankrupt
+automatically availability awareness awash awfully awoken
+aye baa backwards bacteria bade banal bankrupt
 basal
 basically beautifully beforehand behalf beloved beneficial beset bidden bile binary bingo binoculars
 bio biological bitterly bleary bodily bogus booze boredom boron brawn breadth brink broadly brunt
 brutal buffaloes bused businessman businessmen businesswoman businesswomen busing buts calcium
 cancelled cancelling carefree cargoes casually cautious cautiously chairman chairmen chaotic cheaply
 chic childish chili chilies chilli chillies chow chronic cinch circa circular clad clarity classical
-cleanly cleverly clinical clout coastal cognitive coke coldly collective colonial colourful
+cleanly cleverly cliched clinical clout coastal cognitive coke coldly collective colonial colourful
 comfortable comfortably comical commerce commonly comparable compassion compatible compensation
 competent competitive completely completion complexity comprehensive compulsory concise confident
 confidential consciousness consecutive consensus consequently conservation considerable considerably
@@ -30,8 +31,8 @@ downwards dramatic dramatically drastic dreadful dregs dryly duh dung durable dw
 ecology economic economical economics educational eek effective effectively efficiency efficient
 efficiently eighteenth elderly electoral electrical electricity electronic electronics elementary
 eleventh eligible embarrassment emitted emitting emotional emotionally emphasis employment
-encouragement energetic enforcement enjoyable enjoyment enthusiasm enthusiastic envious
-environmental epochs equality equipment equity especially essentially ethical ethnic eventual
+encouragement energetic enforcement enjoyable enjoyment ennui enthusiasm enthusiastic envious
+environmental epochs equality equipment equity especially essentially ethical ethnic ethos eventual
 eventually everyday everywhere evident evidently evolution exceptional excessive excitement
 exclusive exclusively expansion experimental expertise explicit extensive external extraordinary
 eyesight fabulous facial famed farthest fashionable fatigue favorable fearful feasible federal
@@ -57,7 +58,8 @@ inept inevitable inevitably infinity inflation influential info informal infrast
 initially innocence innovative ins insane insecure instantly insurance integral integration
 integrity intelligence intelligent intensity intensive interactive interim intermediate internal
 international intimate invalid invisible involvement irate ironic irregular irrelevant isolation
-jealousy jewellery jewelry jiffy journalism judicial jute juvenile labelled labelling lard largely
+jealousy jewellery jewelry jiffy journalism judicial
+jute juvenile labelled labelling laden lard largely
 lastly lawful lazily leant legally legendary legislation legislative legitimate lesser lethal
 levelled
 liable lieu lifelong likelihood limbo lint literacy literally literary literature livestock lo loam
@@ -72,7 +74,8 @@ nitrogen nonetheless normally northeast northwest notable notably noticeable not
 nuclear numerous nutrition oases obedient obese obsolete obviously occasional occasionally offal
 offensive officially offline offshore offspring oft okra oneself ongoing ooh operational opium
 optical optimism optimistic optional originally outdated outdid outdone outgoing outrageous
-outskirts outstanding outwards overdue overheard overridden overrode oversaw overseas overseen overt
+outskirts outstanding outwards ovate overdue overheard
+overridden overrode oversaw overseas overseen overt
 overtaken overthrew overthrown overtime overtook overweight ownership painless panicked panicking
 panics paperwork parental partially participation particular particularly passionate patiently penal
 pending pep perfection perfectly permanent permanently persistent personally personnel pert pesto
@@ -91,7 +94,8 @@ repeatedly reportedly reran resistance resistant respectable respectful respecti
 responsible restless retail rethought revenge revolutionary rewound rewritten rewrote riches
 ridiculous rife
 rightly rigor rote rouge routinely rudely ruthless salesman salesmen sanity satisfaction
-satisfactory savvy sawn scant scarcely scientific scuba scum seafood seasonal sec secondary secondly
+satisfactory saute sauteed sauteing sautes savvy sawn scant
+scarcely scientific scuba scum seafood seasonal sec secondary secondly
 secrecy secular seemingly selves semi sensitive sensitivity separately seriously severely sewage
 sexual sexy shale shameful sharply shaven sheaf sheaves shh shod shoed shoeing shorn shyer shyest
 shyly sickness signalled significance significant significantly similarly simplicity simultaneously
@@ -115,7 +119,7 @@ unconscious uncut undergone underlying undertaken undertook underwear underwent 
 unemployed unemployment unexpected unexpectedly unfamiliar unfinished unfortunate unfortunately
 unfriendly unhealthy universal unjust unlimited unmet unnecessary unpaid unpleasant unpopular unread
 unreasonable unsaid unstable unsuccessful unwanted unwilling upcoming upfront upheld ups urgency
-urgently vaguely vastly veal vertex viable vicious vigorous violence viral visibility vogue
+urgently vaguely vapid vastly veal vertex viable vicious vigorous violence viral visibility vogue
 volcanoes voluntary vulgar vulnerable wan waterproof wellbeing wham wharves whereabouts whichever
 whiz whizzed whizzes whizzing wholesale widespread wilderness willingly willingness wireless
 withdrawn withheld withstood wonderfully woozy worldwide worshipped worshipping worthless worthwhile

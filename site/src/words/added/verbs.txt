@@ -1,7 +1,8 @@
 abide abolish abort abound abuse accelerate accommodate accompany accomplish accord account
 accumulate ace acknowledge activate addict adhere administer advertise advocate affirm ail alarm
 allege allocate allot ally alternate amount amp analyse analyze anticipate ape apologise apologize
-appall appreciate approximate arc arch ash aspire assault associate attain attribute auction audit
+appall appreciate approximate arc arch ash aspire
+assault associate atone attain attribute auction audit
 authorize automate avail avenge average avert awe axe baby backfire bail bale ball band banter barb
 barge barter bawl beach bead bed befriend belch bell belt bench bevel bias bib bicker bide bin birth
 blab black blacken blank blanket blare blaze bleach bleat blind blitz bloat blog blunder blunt blurt
@@ -45,11 +46,13 @@ magnify maim man manipulate manufacture mar market mass massage mat mate mature 
 meditate meld memorize menace merit mesh message mew mill mime mince minimize mint misplace mist
 misuse mob moderate monitor moor mope morph mother motion motivate mould mouth mug mull murder
 muscle mutate mute needle negate negotiate network nick nominate nose notify numb nurture offload
-ogle oink oppress opt optimize originate oust out outlaw outline overflow overload overlook overrule
+ogle oink opine oppress opt optimize originate
+oust out outlaw outline overflow overload overlook overrule
 overturn overwhelm package pad padlock page pain pale palm pan paper par parachute parallel pare
 parent parry participate partner party pattern paw pawn peak peal pee pelt pen pencil penetrate
 pepper perceive perfect perfume perish perk phase photograph phrase pickle picture piece pine ping
-pioneer pipe pirate pit plague plane plaster plate plop plunder ply pocket police poll pollute pool
+pioneer pipe pique pirate pit plague plane plaster
+plate plop plunder ply pocket police poll pollute pool
 pore portray position postpone pot pound powder practise prank precede preen prep prescribe preside
 pressure presume prevail preview prey prick pride prime prize proclaim profile prohibit prolong
 pronounce propel prosecute provoke pucker pulse puncture punt purge purify putt quash quell query
@@ -74,6 +77,7 @@ tank tar taunt team tee teem teeter telephone temper tense term terminate terrif
 thumb tinge tinker title toe toggle tolerate toll tone toot torch torment torture total tote toughen
 tout towel tower toy transfer transmit trash trawl treasure trend triple troll troop truck trumpet
 tunnel tutor twin twitter unblock undermine undress unhook unify unpin unplug unscrew unsettle
-uproot utilize vaccinate vacuum validate vend vet veto video vie violate visualize voice void vomit
+uproot usurp utilize vaccinate vacuum validate vend vet
+veto video vie violate visualize voice void vomit
 vouch voyage wad wager waive wall war ward wean weather web wed weight wet wheel whet whir whiten
 whoop will winch wing wolf word worm worsen wow wreak wrest wrong yak yap yip yowl zero zing zone
