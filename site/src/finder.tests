@@ -82,3 +82,18 @@ test "a dragon in a tight corner is offered the few words that fit" {
   play(tab, "birth")
   expect tab.texts(role(:option)) == ["i", "if", "ion", "ions", "iota", "iotas"]
 }
+
+test "a misspelling isn't suggested, though it's played if it's typed in full" {
+  tab = open_tab("/?sheet=doodle")
+  tab.type("Your word", "emit")
+  offered = tab.texts(role(:option))
+  expect offered.has("emits") and offered.has("emitted")
+  expect not offered.has("emited") and not offered.has("emiting")
+  for draft in ["yeoman", "emite", "emiti"] {
+    tab.type("Your word", draft)
+    expect not tab.texts(role(:option)).any(word => word is "yeomans" | "emited" | "emiting")
+  }
+
+  play(tab, "emited")
+  expect played_letters(tab) == "emited"
+}
