@@ -2,7 +2,7 @@
 import ./chart { Chart }
 import ./dragon { Dragon, goes_on_with }
 import ./grid { Bounds }
-import ./lexicon { all_words, longest_word }
+import ./lexicon { all_words, is_misspelled, longest_word }
 import ./puzzle { Puzzle }
 import ./strip { tail, turn_for }
 
@@ -28,6 +28,9 @@ pub fn hint(puzzle: Puzzle, dragon: Dragon) -> Text? {
       goes_on_with(whole, dragon, word) and puzzle.is_solved_by(whole.strip)
     }
   }
+
+  // No route has a misspelling either, which is only tested.
+  claim if result is some(word) { not is_misspelled(word) or puzzle.route.words.has(word) }
 
   // On the route it's the route's next word, so hints alone solve a puzzle at par.
   claim if dragon.words.is_prefix_of(puzzle.route.words) and dragon.words.size < puzzle.par() {

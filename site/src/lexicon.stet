@@ -57,6 +57,9 @@ pub fn is_listed(word: Str) -> Bool {
   lexicon.has(word)
 }
 
+// These stay listed, since saved games may hold them, but they're never offered.
+pub fn is_misspelled(word: Str) -> Bool { word is "emited" | "emiting" | "yeomans" }
+
 pub fn starting_with(prefix: Str) -> [Text] {
   claim result == all_words().filter(word => word.starts_with(prefix))
 

@@ -154,6 +154,11 @@ test "three misspellings stay listed, since saved games may hold them" {
   expect is_listed(each("emited", "emiting", "yeomans"))
 }
 
+test "just those three count as misspelled, and no route is drawn from them" {
+  expect all_words().filter(is_misspelled) == ["emited", "emiting", "yeomans"]
+  expect not everyday_words.any(is_misspelled)
+}
+
 test "other text isn't listed" {
   expect not is_listed(each("", "drago", "Dragon", "dragonz", "runned", "zzz", "a a"))
 }

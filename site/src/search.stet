@@ -1,6 +1,6 @@
 // Searches the list for words that could be played next.
 import ./dragon { Dragon }
-import ./lexicon { all_words, everyday_words, starting_with }
+import ./lexicon { all_words, everyday_words, is_misspelled, starting_with }
 import ./strip { turn_for }
 
 const group_size = 9
@@ -14,6 +14,10 @@ pub data Group { title: Text, words: List<Text> }
 pub fn suggest(dragon: Dragon, draft: Str) -> List<Group> {
   claim every group in result {
     not group.words.is_empty() and (every word in group.words { dragon.accepts(word) })
+  }
+
+  claim every group in result {
+    every word in group.words { not is_misspelled(word) }
   }
 
   // Something is offered whenever another word fits along the draft's path, however short that is.
