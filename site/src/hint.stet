@@ -71,11 +71,11 @@ fn play_out(puzzle: Puzzle, dragon: Dragon, first: Str, edit budget: Budget) -> 
 // Words that leave a clear way to each pearl. The first gathers the most, and ends nearest the
 // next. There are none if the budget runs out, so that it has no say in which is first.
 fn best_words(puzzle: Puzzle, dragon: Dragon, edit budget: Budget) -> List<Text> {
-  claim every word in result { dragon.accepts(word) }
+  claim every word in result { dragon.accepts(word) and not is_misspelled(word) }
 
   var rated = List<(Size, Int, Size, Text)>()
   for word in shortlist(puzzle, dragon) {
-    invariant every rating in rated { dragon.accepts(rating.3) }
+    invariant every rating in rated { dragon.accepts(rating.3) and not is_misspelled(rating.3) }
 
     if rated.size == enough_words { break }
     strip = dragon.try_out(word).strip
@@ -92,14 +92,14 @@ fn best_words(puzzle: Puzzle, dragon: Dragon, edit budget: Budget) -> List<Text>
 
 // One word for each of the paths that look best as the crow flies.
 fn shortlist(puzzle: Puzzle, dragon: Dragon) -> List<Text> {
-  claim every word in result { dragon.accepts(word) }
+  claim every word in result { dragon.accepts(word) and not is_misspelled(word) }
 
   chart = Chart(dragon.strip, Bounds.around(dragon.strip.head(), []).widened(longest_word))
   pearls = puzzle.pearls_left(dragon.strip)
   var paths = Set<Int>(), rated = List<((Size, Int, Size), Text)>()
   for word in all_words() {
     path = path_number(word)
-    if paths.has(path) { continue }
+    if paths.has(path) or is_misspelled(word) { continue }
     course = chart.course_of(word) else continue
     paths.add(path)
     left = pearls.filter(pearl => not course.corners.has(pearl))

@@ -23,7 +23,7 @@ pub fn suggest(dragon: Dragon, draft: Str) -> List<Group> {
   // Something is offered whenever another word fits along the draft's path, however short that is.
   claim every word in all_words() {
     if word != draft and starts_by_folding_like(word, draft) and dragon.accepts(word) {
-      not result.is_empty()
+      is_misspelled(word) or not result.is_empty()
     }
   }
 
@@ -95,15 +95,16 @@ fn first_fitting(
   count: Int = group_size,
 ) -> List<Text> {
   require count > 0
-  claim every word in result { dragon.accepts(word) }
+  claim every word in result { dragon.accepts(word) and not is_misspelled(word) }
   claim every word in result { candidates.has(word) }
   claim if result.is_empty() {
-    every word in candidates { not dragon.accepts(word) }
+    every word in candidates { is_misspelled(word) or not dragon.accepts(word) }
   }
 
   var found = List<Text>()
   for word in candidates {
     if found.size == count { break }
+    if is_misspelled(word) { continue }
     is_repeat = word.size > draft.size
       and found.any(other => other.size == word.size and starts_by_folding_like(word, other))
     if not is_repeat and dragon.accepts(word) { found.push(word) }
