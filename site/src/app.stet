@@ -15,7 +15,7 @@ import ./story { Story }
 import ./typing { plain_letter }
 
 // Every handler saves through `saves.save`. It's only tested that this goes on to the notebook's
-// `write`, whose claims protect the other sheets and the best results.
+// `write` and `under`, whose claims protect the other sheets and the best results.
 claim never uses Storage.set except [saves.save]
 
 live picture = Picture {
