@@ -61,7 +61,8 @@ class Tab:
         self.wait_for(lambda it: it.get("method") == "Page.loadEventFired")
 
     def run(self, code):
-        answer = self.call("Runtime.evaluate", expression=code, awaitPromise=True, returnByValue=True)
+        options = {"awaitPromise": True, "returnByValue": True}
+        answer = self.call("Runtime.evaluate", expression=code, **options)
         assert "exceptionDetails" not in answer, answer
         return answer["result"].get("value")
 
@@ -83,7 +84,8 @@ def open_site(folder):
     command += ["--remote-debugging-pipe"] + (["--no-sandbox"] if os.getuid() == 0 else [])
     with tempfile.TemporaryDirectory(ignore_cleanup_errors=True) as profile:
         command.append(f"--user-data-dir={profile}")
-        with subprocess.Popen(command, 0, stdin=subprocess.PIPE, stdout=subprocess.PIPE) as chromium:
+        pipes = {"stdin": subprocess.PIPE, "stdout": subprocess.PIPE, "bufsize": 0}
+        with subprocess.Popen(command, **pipes) as chromium:
             try:
                 yield Tab(chromium), f"http://127.0.0.1:{server.server_port}"
             finally:

@@ -65,11 +65,9 @@ pub fn Sheet.neighbor(self, step: Int, today: time.Date?) -> Sheet? {
         is some(:numbered(its_level, its_number))
       and its_level == level
       and its_number == number + step
-    :daily(date) if date.plus_days(step) is some(day) => if step <= 0
-        or (today is some(last) and day <= last) {
-      result == Sheet.daily(day)
-    } else {
-      result is none
+    :daily(date) if date.plus_days(step) is some(day) => {
+      is_within_reach = step <= 0 or (today is some(last) and day <= last)
+      if is_within_reach { result == Sheet.daily(day) } else { result is none }
     }
     else => result is none
   }
