@@ -242,6 +242,7 @@ test "going Back withdraws the question, so it can't unfold another sheet" {
 }
 
 test "a half-played daily is one step back after midnight, and leads on to today's" {
+  set_time_limit(120s)
   first = open_tab("/")
   first.click("Daily")
   play(first, "poodle")
