@@ -14,8 +14,8 @@ import ./score { Result, Score }
 import ./story { Story }
 import ./typing { plain_letter }
 
-// Every handler saves through `saves.save`. It's only tested that this goes on to the notebook's
-// `write` and `under`, whose claims protect the other sheets and the best results.
+// Every handler saves through `saves.save`. It's only tested that this goes on to the functions in
+// progress.stet and notebook.stet, whose claims protect the other sheets and the best results.
 claim never uses Storage.set except [saves.save]
 
 live picture = Picture {

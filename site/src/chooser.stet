@@ -2,6 +2,7 @@
 import browser
 import icons { Icon }
 import widgets/tabs
+import ./game
 import ./saves
 import ./setter { Level }
 import ./sheet { Sheet }
@@ -59,9 +60,7 @@ pub view SheetTitle() {
     </Step>
     <h2>
       {saves.sheet.title()}
-      if saves.notebook.best(saves.sheet) is some(best) {
-        <small>" Best: {best.with_noun("word", "words")}"</small>
-      }
+      if game.best is some(best) { <small>" Best: {best.in_words()}"</small> }
     </h2>
     <Step to={saves.next} label="Next sheet"><Icon name={icons.chevron_right}/></Step>
   </div>

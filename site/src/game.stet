@@ -13,9 +13,10 @@ const longest_draft = 20
 
 pub live puzzle = saves.sheet.puzzle()
 pub live pearls: List<Corner> = @puzzle?.pearls else []
-live round = Round(@puzzle, saves.notebook.progress(saves.sheet).words)
+live round = Round(@puzzle, saves.progress.words)
 pub live dragon = @round.dragon
 pub live is_solved = @round.is_solved()
+pub live best = saves.progress.best(@puzzle)
 
 pub var shows_route = false
 pub live shown_route: Dragon? = if @shows_route { @puzzle?.route } else { none }

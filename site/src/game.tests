@@ -52,11 +52,11 @@ test "two tabs that take turns show the model's words, score and best result" wi
   set_time_limit(5m)
   var rng = random.new(1)
   tabs = [open_tab("/"), open_tab("/")]
-  var words = List<Text>(), results = List<Int>(), collisions = 0
+  var words = List<Text>(), results = List<(Int, Int)>(), collisions = 0
   for _ in 0..90 {
     tab = tabs[rng.below(2)]
     was_solved = follow(words.join("")).pearls == 4
-    aim = solutions.first_where(it => results.all(result => it.size < result)) else solutions[0]
+    aim = solutions.first_where(it => results.all(result => it.size < result.0)) else solutions[0]
     is_on_course = words.size < aim.size and aim[..words.size] == words
     match moves[rng.below(moves.size)] {
       :go_on if is_on_course => {
@@ -83,16 +83,21 @@ test "two tabs that take turns show the model's words, score and best result" wi
     }
 
     path = follow(words.join(""))
-    if path.pearls == 4 and not was_solved { results.push(words.size) }
-    best = if results.min() is some(fewest) { " Best: {fewest} words" } else { "" }
+    if path.pearls == 4 and not was_solved { results.push((words.size, path.scales)) }
+    note = match results.min_by(it => (it.0, -it.1)) {
+      some((count, scales)) => " Best: {count} words, {scales.with_noun("scale", "scales")}"
+      none => ""
+    }
+
     for shown in tabs {
       expect played_letters(shown) == words.join("")
       expect score(shown) == ["{path.pearls} of 4", "{words.size} par 3", "{path.scales}"]
-      expect title(shown) == "Hatchling 1{best}"
+      expect title(shown) == "Hatchling 1{note}"
       expect shown.count(css("#word")) == if path.pearls == 4 { 0 } else { 1 }
     }
   }
 
   // The walk has to have bettered its result twice, and then done worse.
-  expect [4, 3, 2].all(result => results.has(result)) and results.last() != 2 and collisions > 0
+  counts = results.map(result => result.0)
+  expect [4, 3, 2].all(count => counts.has(count)) and counts.last() != 2 and collisions > 0
 }

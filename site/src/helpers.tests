@@ -1,8 +1,20 @@
 import codec
 import sha256 { sha256 }
-import test_tabs { BrowserTab, css }
+import test_tabs { BrowserTab, css, open_tab }
 
 pub fn fingerprint(lines: [Text]) -> Text { codec.hex(sha256(lines.join("\n"))[..8]) }
+
+pub fn open_with(saved: Str) -> BrowserTab {
+  tab = open_tab("/")
+  tab.store(:local, "paper-dragon", saved)
+  tab.reload()
+  tab
+}
+
+pub fn start_over(tab: BrowserTab) {
+  tab.click("Start over")
+  tab.click("Unfold it")
+}
 
 pub fn play(tab: BrowserTab, words: Str) {
   for word in words.words() {

@@ -1,7 +1,7 @@
 // What the page keeps when a save fails, or the saved text is damaged.
 import random
-import test_tabs { css, open_tab, BrowserTab }
-import ./helpers { play, played_letters, title }
+import test_tabs { css, open_tab, wait, BrowserTab }
+import ./helpers { open_with, play, played_letters, title }
 
 with test_tabs
 
@@ -37,18 +37,25 @@ test "if both tabs played a sheet, the last save's words stand, with the better 
   first.click("Doodle")
   play(first, "cat")
   second.reload()
-  expect title(second) == "Hatchling 1 Best: 2 words"
+  expect title(second) == "Hatchling 1 Best: 2 words, 0 scales"
   expect played_letters(second) == unsaved.replace(" ", "")
 }
 
-const notice = "Some saved games couldn't be read."
-
-fn open_with(saved: Str) -> BrowserTab {
-  tab = open_tab("/")
-  tab.store(:local, "paper-dragon", saved)
-  tab.reload()
-  tab
+test "of two tabs' results that tie, the earlier is the Best, whichever is saved first" {
+  set_time_limit(120s)
+  (first, second) = (open_tab("/?sheet=hatchling-1"), open_tab("/?sheet=hatchling-1"))
+  for tab in [first, second] { tab.set_storage_full(true) }
+  play(first, "bleaker breakfast")
+  wait(1s)
+  play(second, "bleaker treatment")
+  for tab in [first, second] { tab.set_storage_full(false) }
+  for tab in each([first, second], [second, first]) { tab.click("Undo") }
+  first.reload()
+  play(first, "breakfast")
+  expect first.is_visible("This is your best")
 }
+
+const notice = "Some saved games couldn't be read."
 
 const one_damaged = `{"sheets":{"elder-2":{"words":["paper","tiger"],"fewest_words":11},`
   + `"doodle":{"words":7}},"last_played":"elder-2"}`
@@ -193,7 +200,9 @@ test "three tabs keep the model's games, whichever of their saves fail" {
 
     for i, it in players {
       game = it.sees(it.number, stored)
-      best = if game.best is some(fewest) { " Best: {fewest} words" } else { "" }
+
+      // None of the solutions earns a scale.
+      best = if game.best is some(fewest) { " Best: {fewest} words, 0 scales" } else { "" }
       expect title(tabs[i]) == "Hatchling {it.number}{best}"
       expect played_letters(tabs[i]) == game.words.join("")
       expect says_unsaved(tabs[i]) == not it.unsaved.is_empty()

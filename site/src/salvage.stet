@@ -1,6 +1,7 @@
 // Reads what it can of a notebook whose text is damaged.
 import json
-import ./notebook { Notebook, Progress }
+import ./notebook { Notebook }
+import ./progress { Progress }
 import ./sheet { Sheet }
 
 // The text may not be JSON at all, so this tries each pair of braces that follows a sheet's key. It

@@ -1,10 +1,14 @@
 import json
-import ./notebook { Progress }
+import ./best { Solve }
 
 const games: List<(Text, Progress)> = [
   ("elder-2", Progress { words: ["paper", "tiger"], fewest_words: 11 }),
   ("doodle", Progress { words: ["doodle", "sheets", "words"] }),
   ("daily-2027-03-01", Progress { fewest_words: 5 }),
+  (
+    "hatchling-1",
+    Progress { fewest_words: 2, best_solve: Solve { words: ["bleaker", "breakfast"], at_ms: 7 } },
+  ),
   ("hatchling-9999", Progress { words: ["a"] }),
 ]
 

@@ -31,6 +31,7 @@ pub live notebook = @stored.notebook.under(@unsaved)
 var resumed = @stored.notebook.sheet_to_resume(today())
 
 pub live sheet = Sheet.from_key(router.query("sheet") else "") else @resumed
+pub live progress = @notebook.progress(@sheet)
 
 // The player's own date.
 pub fn today() -> time.Date? { locale.local_date(Clock.now()) }
@@ -56,7 +57,7 @@ pub fn open(chosen: Sheet) {
 
 pub fn save(round: Round) {
   @stored = read_over(@stored)
-  @unsaved.write(@sheet, round)
+  @unsaved.write(@sheet, @progress.after(round, Clock.now().ms()))
   @slot.set(@notebook)
 
   // Over damaged text, a slot skips a save that's the same as the last value that it could read.

@@ -37,7 +37,7 @@ test "a best result outlasts Undo, and the level's tab moves on from it" {
   play(tab, "dreamer find unite")
   tab.click("Undo")
   tab.reload()
-  expect title(tab) == "Hatchling 1 Best: 3 words"
+  expect title(tab) == "Hatchling 1 Best: 3 words, 0 scales"
   tab.click("Drake")
   tab.click("Hatchling")
   expect title(tab) == "Hatchling 2"
@@ -114,11 +114,11 @@ test "a daily that's open at midnight stays, and is finished under its own date"
   wait(16h)
   expect title(tab) == "Daily 2027-03-01"
   play(tab, "amend feature plank outlaw")
-  expect title(tab) == "Daily 2027-03-01 Best: 5 words" and score(tab)[0] == "7 of 7"
+  expect title(tab) == "Daily 2027-03-01 Best: 5 words, 1 scale" and score(tab)[0] == "7 of 7"
   tab.click("Daily")
   expect title(tab) == "Daily 2027-03-02" and score(tab)[1] == "0 par 5"
   tab.back()
-  expect title(tab) == "Daily 2027-03-01 Best: 5 words"
+  expect title(tab) == "Daily 2027-03-01 Best: 5 words, 1 scale"
 }
 
 test "Daily changes nothing when today's is open" {
@@ -254,7 +254,7 @@ test "a half-played daily is one step back after midnight, and leads on to today
   tab.click("Previous sheet")
   expect title(tab) == "Daily 2027-03-01" and played_letters(tab) == "poodle"
   play(tab, "amend feature plank outlaw")
-  expect title(tab) == "Daily 2027-03-01 Best: 5 words"
+  expect title(tab) == "Daily 2027-03-01 Best: 5 words, 1 scale"
   tab.click("Next puzzle")
   expect title(tab) == "Daily 2027-03-02"
 }
@@ -281,5 +281,5 @@ test "a solved daily that's left open offers the next one at midnight" {
   expect not is_enabled(tab, "Next sheet") and not tab.is_visible("Next puzzle")
   wait(2s)
   expect is_enabled(tab, "Next sheet") and tab.is_visible("Next puzzle")
-  expect title(tab) == "Daily 2027-03-01 Best: 5 words"
+  expect title(tab) == "Daily 2027-03-01 Best: 5 words, 1 scale"
 }

@@ -47,6 +47,11 @@ dd small {
   font-size: 2rem;
 }
 
+.standing {
+  color: var(--vowel);
+  font-weight: 600;
+}
+
 .result .row { justify-content: center }
 
 @keyframes arrive { from { opacity: 0; scale: 0.92 } }

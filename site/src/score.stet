@@ -40,6 +40,15 @@ pub view Result(puzzle: Puzzle) {
     <p>
       "You took {words.with_noun("word", "words")}, which is {against_par(words, puzzle.par())}."
     </p>
+    if game.best is some(best) {
+      <p class="standing">
+        if best.has_words(game.dragon.words) {
+          "This is your best"
+        } else {
+          "Best to beat: {best.in_words()}"
+        }
+      </p>
+    }
     <div class="row">
       if saves.next is some(next) {
         <button class="primary" on.click={saves.open(next)}>

@@ -72,7 +72,7 @@ test "par can be beaten" {
   tab = open_tab("/")
   play(tab, "bleakest absolute")
   expect tab.is_visible("You took 2 words, which is 1 under par.")
-  expect title(tab) == "Hatchling 1 Best: 2 words"
+  expect title(tab) == "Hatchling 1 Best: 2 words, 0 scales"
 }
 
 test "a result is copied with a link to its puzzle" {
