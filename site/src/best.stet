@@ -6,20 +6,27 @@ import ./round { Round }
 
 // A result as it's saved. Its scales aren't, so they're always those that its words earn. Its time
 // only settles a tie between two tabs.
-pub data Solve { words: List<Text>, at_ms: Int }
+pub data Solve { words: List<Text>, is_helped: Bool, at_ms: Int }
 Solve is Json
 
 // Nothing says that these words solve the puzzle, or do so in this count.
 pub data SavedBest { count: Int, solve: Solve }
 
 // A Best with no round is a bare count.
-pub type Best { pub readonly count: Int, pub readonly round: Round? }
-  claim if @round is some(it) { it.is_solved() and it.dragon.words.size == @count }
+pub type Best { pub readonly count: Int, pub readonly round: Round?, pub readonly is_helped: Bool }
+  claim if @round is some(it) {
+    it.is_solved() and it.dragon.words.size == @count
+  } else {
+    not @is_helped
+  }
 
 pub fn Best.new(puzzle: Puzzle?, saved: SavedBest) -> Best {
   round = Round(puzzle, saved.solve.words)
-  is_whole = round.is_solved() and round.dragon.words.size == saved.count
-  Best { count: saved.count, round: if is_whole { round } else { none } }
+  if round.is_solved() and round.dragon.words.size == saved.count {
+    Best { count: saved.count, round, is_helped: saved.solve.is_helped }
+  } else {
+    Best { count: saved.count, round: none, is_helped: false }
+  }
 }
 
 pub fn Best.has_words(self, words: [Text]) -> Bool {
@@ -29,15 +36,16 @@ pub fn Best.has_words(self, words: [Text]) -> Bool {
 pub fn Best.beats(self, other: Best) -> Bool { @rank() < other.rank() }
 
 // The lower rank is the better. Any dragon beats a bare count of as many words.
-fn Best.rank(self) -> (Int, Bool, Int) {
-  (@count, @round is none, -(@round?.dragon.strip.scales() else 0))
+fn Best.rank(self) -> (Int, Bool, Bool, Int) {
+  (@count, @round is none, @is_helped, -(@round?.dragon.strip.scales() else 0))
 }
 
-// Such as "2 words, 1 scale".
+// Such as "2 words, 1 scale, helped".
 pub fn Best.in_words(self) -> Text {
   words = @count.with_noun("word", "words")
   round = @round else return words
-  "{words}, {round.dragon.strip.scales().with_noun("scale", "scales")}"
+  scales = round.dragon.strip.scales().with_noun("scale", "scales")
+  if @is_helped { "{words}, {scales}, helped" } else { "{words}, {scales}" }
 }
 
 // On a full tie this is the earlier, or else the one that was standing.

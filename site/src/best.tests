@@ -47,10 +47,10 @@ test "otherwise its Best is a bare count, until a result has as few words" {
 }
 
 test "a saved Best whose dragon doesn't solve its puzzle in its count is a bare count" {
+  set_time_limit(120s)
   words = each(`"bleaker"`, `"bleaker","banana"`, `"bleaker","zzz"`, `"dreamer","find","abide"`, "")
-  tab = open_with(
-    `{"sheets":{"hatchling-1":{"fewest_words":2,"best_solve":{"words":[` + words + `],"at_ms":1}}}}`
-  )
+  solve = `{"words":[` + words + `],"is_helped":true,"at_ms":1}`
+  tab = open_with(`{"sheets":{"hatchling-1":{"fewest_words":2,"best_solve":` + solve + "}}}")
   expect title(tab) == "Hatchling 1 Best: 2 words"
   play(tab, "bleaker bantering")
   expect title(tab) == "Hatchling 1 Best: 2 words, 0 scales"

@@ -16,6 +16,7 @@ pub live pearls: List<Corner> = @puzzle?.pearls else []
 live round = Round(@puzzle, saves.progress.words)
 pub live dragon = @round.dragon
 pub live is_solved = @round.is_solved()
+pub live is_helped = saves.progress.is_helped
 pub live best = saves.progress.best(@puzzle)
 
 pub var shows_route = false
@@ -85,7 +86,7 @@ pub fn enter() {
   if @draft.is_empty() { return }
   var longer = copy @round
   if longer.play(@draft) {
-    saves.save(longer)
+    saves.save(:move(longer))
     set_draft("")
   } else {
     @refusals += 1
@@ -94,12 +95,18 @@ pub fn enter() {
 
 pub fn take_hint() {
   match hint(@puzzle else return, @dragon) {
-    some(word) => type_in(word)
+    some(word) => {
+      saves.save(:help([word]))
+      type_in(word)
+    }
     none => toasts.show("There seems to be no clear way to every pearl from here. Try Undo.")
   }
 }
 
-pub fn toggle_route() { @shows_route = not @shows_route }
+pub fn toggle_route() {
+  @shows_route = not @shows_route
+  if @shown_route is some(route) { saves.save(:help(route.words)) }
+}
 
 pub fn undo() { keep_words(max(@dragon.words.size - 1, 0)) }
 
@@ -112,6 +119,6 @@ pub action start_over() {
 }
 
 fn keep_words(count: Size) {
-  saves.save(@round.cut_to(count))
+  saves.save(:move(@round.cut_to(count)))
   type_in("")
 }

@@ -37,6 +37,10 @@ pub fn score(tab: BrowserTab) -> List<Text> { tab.texts(css(".score dd")) }
 
 pub fn title(tab: BrowserTab) -> Text { tab.texts(css(".sheet-title h2")).join("") }
 
+pub fn says_helped(tab: BrowserTab) -> Bool {
+  tab.is_visible("This result was helped by Hint or Solution.")
+}
+
 // A disabled arrow is hidden, so the tab's own `is_enabled` can't be asked about it.
 pub fn is_enabled(tab: BrowserTab, arrow: Str) -> Bool {
   tab.count(css("[aria-label='{arrow}']:enabled")) == 1

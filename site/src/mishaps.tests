@@ -1,7 +1,7 @@
 // What the page keeps when a save fails, or the saved text is damaged.
 import random
 import test_tabs { css, open_tab, wait, BrowserTab }
-import ./helpers { open_with, play, played_letters, title }
+import ./helpers { open_with, play, played_letters, says_helped, start_over, title }
 
 with test_tabs
 
@@ -53,6 +53,42 @@ test "of two tabs' results that tie, the earlier is the Best, whichever is saved
   first.reload()
   play(first, "breakfast")
   expect first.is_visible("This is your best")
+}
+
+test "a failed save holds a Best and a hint for the next that works" {
+  set_time_limit(120s)
+  (first, second) = (open_tab("/?sheet=hatchling-1"), open_tab("/?sheet=hatchling-1"))
+  first.set_storage_full(true)
+  first.click("Hint")
+  expect first.value("Your word") == "dreamer"
+  play(first, "breeziest befriending")
+  first.set_storage_full(false)
+  play(second, "bleaker bantering")
+  first.click("Doodle")
+  play(first, "cat")
+  second.reload()
+  expect played_letters(second) == "breeziestbefriending"
+  expect title(second) == "Hatchling 1 Best: 2 words, 2 scales"
+  start_over(second)
+  play(second, "dreamer bantering")
+  expect says_helped(second)
+}
+
+test "help that's saved late takes neither words nor an unhelped Best from another tab" {
+  set_time_limit(120s)
+  (first, second) = (open_tab("/?sheet=hatchling-1"), open_tab("/?sheet=hatchling-1"))
+  first.set_storage_full(true)
+  first.click("Hint")
+  expect says_unsaved(first)
+  first.set_storage_full(false)
+  play(second, "dreamer breakfast")
+  first.click("Drake")
+  first.click("Solution")
+  second.visit("/")
+  expect title(second) == "Hatchling 1 Best: 2 words, 1 scale" and not says_helped(second)
+  second.click("Undo")
+  play(second, "treatment")
+  expect says_helped(second)
 }
 
 const notice = "Some saved games couldn't be read."

@@ -38,6 +38,10 @@ pub fn Notebook.write(edit self, sheet: Sheet, progress: Progress) {
   @last_played = sheet.key()
 }
 
+pub fn Notebook.give(edit self, sheet: Sheet, words: [Text]) {
+  @sheets[sheet.key()] = @progress(sheet).with_given(words)
+}
+
 // This notebook with the games of a newer one put over it.
 pub fn Notebook.under(self, newer: Notebook) -> Notebook {
   claim every key: Text {
@@ -49,7 +53,8 @@ pub fn Notebook.under(self, newer: Notebook) -> Notebook {
     }
   }
 
-  var both = Notebook { sheets: @sheets, last_played: newer.last_played }
+  last_played = if newer.last_played.is_empty() { @last_played } else { newer.last_played }
+  var both = Notebook { sheets: @sheets, last_played }
   for key, later in newer.sheets {
     both.sheets[key] = @sheets.get(key)?.under(later, Sheet.from_key(key)) else later
   }

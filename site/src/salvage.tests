@@ -7,7 +7,11 @@ const games: List<(Text, Progress)> = [
   ("daily-2027-03-01", Progress { fewest_words: 5 }),
   (
     "hatchling-1",
-    Progress { fewest_words: 2, best_solve: Solve { words: ["bleaker", "breakfast"], at_ms: 7 } },
+    Progress {
+      fewest_words: 2,
+      best_solve: Solve { words: ["dreamer", "breakfast"], is_helped: true, at_ms: 7 },
+      given: ["dreamer"],
+    },
   ),
   ("hatchling-9999", Progress { words: ["a"] }),
 ]

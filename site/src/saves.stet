@@ -22,10 +22,13 @@ data Stored { notebook: Notebook = Notebook {}, last_damaged_text: Text? = none 
 
 var stored = read_over(Stored {})
 
-// The sheets that this tab has played since its last save that worked.
+// The sheets that this tab has played since its last save that worked, and the help that it's
+// taken.
 var unsaved = Notebook {}
+var unsaved_help = Notebook {}
 
-pub live notebook = @stored.notebook.under(@unsaved)
+// Taking help isn't playing, so that goes underneath, where it can't replace another tab's words.
+pub live notebook = @unsaved_help.under(@stored.notebook).under(@unsaved)
 
 // This is read once, so that neither midnight nor playing in another tab changes the open sheet.
 var resumed = @stored.notebook.sheet_to_resume(today())
@@ -55,15 +58,22 @@ pub fn open(chosen: Sheet) {
   if chosen != @sheet { router.push("?sheet={chosen.key()}") }
 }
 
-pub fn save(round: Round) {
+pub type Change = move(Round) | help(given: List<Text>)
+
+pub fn save(change: Change) {
   @stored = read_over(@stored)
-  @unsaved.write(@sheet, @progress.after(round, Clock.now().ms()))
+  match change {
+    :move(round) => @unsaved.write(@sheet, @progress.after(round, Clock.now().ms()))
+    :help(given) => @unsaved_help.give(@sheet, given)
+  }
+
   @slot.set(@notebook)
 
   // Over damaged text, a slot skips a save that's the same as the last value that it could read.
   if @slot.has_failed or @slot.is_unreadable { return }
   @stored.notebook = @notebook
   @unsaved = Notebook {}
+  @unsaved_help = Notebook {}
 }
 
 // Damaged text takes away none of the games that this tab has already read.

@@ -40,9 +40,10 @@ pub view Result(puzzle: Puzzle) {
     <p>
       "You took {words.with_noun("word", "words")}, which is {against_par(words, puzzle.par())}."
     </p>
+    if game.is_helped { <p>"This result was helped by Hint or Solution."</p> }
     if game.best is some(best) {
       <p class="standing">
-        if best.has_words(game.dragon.words) {
+        if best.has_words(game.dragon.words) and best.is_helped == game.is_helped {
           "This is your best"
         } else {
           "Best to beat: {best.in_words()}"
@@ -68,7 +69,8 @@ action copy_result(par: Int) {
 
   words = game.dragon.words.size
   scales = game.dragon.strip.scales().with_noun("scale", "scales")
-  figures = "{words.with_noun("word", "words")}, {against_par(words, par)}, with {scales}"
+  help = if game.is_helped { " (helped)" } else { "" }
+  figures = "{words.with_noun("word", "words")}, {against_par(words, par)}, with {scales}{help}"
   link = "{window.origin}{window.location.pathname}?sheet={saves.sheet.key()}"
   if await Clipboard.write("The Paper Dragon, {saves.sheet.title()}: {figures}.\n{link}") {
     toasts.show("Copied, with a link to this puzzle.", kind: :success)
