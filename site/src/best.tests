@@ -1,9 +1,10 @@
 import test_tabs { open_tab }
-import ./helpers { open_with, play, played_letters, start_over, title }
+import ./helpers { letters, open_with, play, played_letters, says_helped, score, start_over, title }
 
 with test_tabs
 
 test "fewer words is better, and then more scales, and a tie leaves the earlier Best" {
+  set_time_limit(120s)
   tab = open_tab("/")
   play(tab, "dreamer find abide")
   expect title(tab) == "Hatchling 1 Best: 3 words, 0 scales"
@@ -20,6 +21,52 @@ test "fewer words is better, and then more scales, and a tie leaves the earlier 
   play(tab, "treatment")
   expect tab.is_visible("Best to beat: 2 words, 1 scale")
     and not tab.is_visible("This is your best")
+  tab.click("Bring back best")
+  expect played_letters(tab) == "bleakerbreakfast" and tab.is_visible("This is your best")
+}
+
+test "Bring back best asks before it replaces an unsolved dragon, and saves what it brings" {
+  set_time_limit(120s)
+  tab = open_tab("/")
+  play(tab, "bleaker breakfast")
+  expect not tab.is_visible("Bring back best")
+  start_over(tab)
+  play(tab, "paper")
+  tab.reload()
+  tab.click("Bring back best")
+  tab.click("Cancel")
+  expect played_letters(tab) == "paper"
+  tab.type("Your word", "cat")
+  tab.click("Bring back best")
+  tab.click("Bring it back")
+  expect letters(tab, "#board .letter") == "bleakerbreakfast" and tab.is_focused("Result")
+  tab.reload()
+  expect played_letters(tab) == "bleakerbreakfast" and tab.is_visible("Every pearl!")
+  tab.click("Undo")
+  expect played_letters(tab) == "bleaker" and title(tab) == "Hatchling 1 Best: 2 words, 1 scale"
+}
+
+test "an empty sheet gets its Best back unasked, and as helped as it was" {
+  set_time_limit(120s)
+  is_helped = each(false, true)
+  tab = open_tab("/")
+  if is_helped { tab.click("Hint") }
+  play(tab, "dreamer breakfast")
+  before = title(tab)
+  start_over(tab)
+  tab.click("Solution")
+  tab.click("Bring back best")
+  expect tab.is_visible("This is your best") and says_helped(tab) == is_helped
+  expect title(tab) == before
+}
+
+test "the Best that's brought back is the newest, though this tab hasn't heard of it" {
+  tab = open_tab("/")
+  play(tab, "dreamer find abide")
+  start_over(tab)
+  tab.store(:local, "paper-dragon", earlier, is_heard: false)
+  tab.click("Bring back best")
+  expect played_letters(tab) == "bleakerbreakfast"
 }
 
 // Players have notebooks like this one, so leave its text as it is.
@@ -32,14 +79,19 @@ test "an earlier version's words are its Best if they solve the puzzle in that c
   expect title(tab) == "Hatchling 1 Best: 2 words, 1 scale" and tab.is_visible("This is your best")
   tab.click("Undo")
   tab.reload()
+  tab.click("Bring back best")
+  tab.click("Bring it back")
   expect title(tab) == "Hatchling 1 Best: 2 words, 1 scale"
+  expect played_letters(tab) == "bleakerbreakfast"
 }
 
 test "otherwise its Best is a bare count, until a result has as few words" {
   tab = open_with(earlier)
   tab.click("Next sheet")
   expect title(tab) == "Hatchling 2 Best: 2 words" and played_letters(tab) == "settle"
+  expect not tab.is_visible("Bring back best")
   play(tab, "apricot scout")
+  expect score(tab) == ["4 of 4", "3 par 3", "2"]
   expect title(tab) == "Hatchling 2 Best: 2 words" and tab.is_visible("Best to beat: 2 words")
   start_over(tab)
   play(tab, "conservatives bread")
@@ -51,7 +103,7 @@ test "a saved Best whose dragon doesn't solve its puzzle in its count is a bare 
   words = each(`"bleaker"`, `"bleaker","banana"`, `"bleaker","zzz"`, `"dreamer","find","abide"`, "")
   solve = `{"words":[` + words + `],"is_helped":true,"at_ms":1}`
   tab = open_with(`{"sheets":{"hatchling-1":{"fewest_words":2,"best_solve":` + solve + "}}}")
-  expect title(tab) == "Hatchling 1 Best: 2 words"
+  expect title(tab) == "Hatchling 1 Best: 2 words" and not tab.is_visible("Bring back best")
   play(tab, "bleaker bantering")
   expect title(tab) == "Hatchling 1 Best: 2 words, 0 scales"
 }

@@ -18,6 +18,7 @@ pub live dragon = @round.dragon
 pub live is_solved = @round.is_solved()
 pub live is_helped = saves.progress.is_helped
 pub live best = saves.progress.best(@puzzle)
+pub live can_bring_back_best = @best?.round is some(it) and it.dragon.words != @dragon.words
 
 pub var shows_route = false
 pub live shown_route: Dragon? = if @shows_route { @puzzle?.route } else { none }
@@ -116,6 +117,17 @@ pub action start_over() {
   if await dialog.confirm("Unfold the whole dragon?", accept: "Unfold it", is_destructive: true) {
     keep_words(0)
   }
+}
+
+pub action bring_back_best() {
+  skip if running
+
+  if not @is_solved and not @dragon.words.is_empty() {
+    question = "Replace this unfinished dragon with your best?"
+    if not await dialog.confirm(question, accept: "Bring it back", is_destructive: true) { return }
+  }
+
+  saves.save(:best_back)
 }
 
 fn keep_words(count: Size) {

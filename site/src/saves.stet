@@ -58,12 +58,14 @@ pub fn open(chosen: Sheet) {
   if chosen != @sheet { router.push("?sheet={chosen.key()}") }
 }
 
-pub type Change = move(Round) | help(given: List<Text>)
+pub type Change = move(Round) | best_back | help(given: List<Text>)
 
 pub fn save(change: Change) {
   @stored = read_over(@stored)
   match change {
-    :move(round) => @unsaved.write(@sheet, @progress.after(round, Clock.now().ms()))
+    :move(round) => write(round)
+    // This is looked up afresh, since another tab may have just bettered it.
+    :best_back => write(@progress.best(@sheet.puzzle())?.round else return)
     :help(given) => @unsaved_help.give(@sheet, given)
   }
 
@@ -74,6 +76,10 @@ pub fn save(change: Change) {
   @stored.notebook = @notebook
   @unsaved = Notebook {}
   @unsaved_help = Notebook {}
+}
+
+fn write(round: Round) {
+  @unsaved.write(@sheet, @progress.after(round, Clock.now().ms()))
 }
 
 // Damaged text takes away none of the games that this tab has already read.

@@ -41,5 +41,10 @@ view Tools() {
         <Icon name={icons.route}/>"Solution"
       </button>
     }
+    if game.can_bring_back_best {
+      <button class="ghost" on.click={game.bring_back_best()}>
+        <Icon name={icons.trophy}/>"Bring back best"
+      </button>
+    }
   </div>
 }
