@@ -2,6 +2,7 @@
 import random
 import test_tabs { css, open_tab, wait, BrowserTab }
 import ./helpers { open_with, play, played_letters, says_helped, start_over, title }
+import ./model { Game, Player }
 
 with test_tabs
 
@@ -157,28 +158,11 @@ test "a tab that's open when the text is damaged saves the games that it knew, w
   }
 }
 
-// The model is of Hatchling 1 and 2. It's written from the README, and uses none of the game's
-// code.
-data Game { words: List<Text> = [], best: Int? = none }
-data Player { number: Int = 1, unsaved: Map<Int, Game> = Map() }
-
-fn Player.sees(self, number: Int, stored: Map<Int, Game>) -> Game {
-  theirs = stored.get(number) else Game {}
-  ours = @unsaved.get(number) else return theirs
-  Game { words: ours.words, best: [ours.best, theirs.best].filter_map(it => it).min() }
-}
-
-const solutions: List<List<Text>> = [
-  ["dreamer", "find", "unit", "a"],
-  ["dreamer", "find", "unite"],
-  ["bleakest", "absolute"],
-]
-
-type Move = play | turn_the_page | fill_or_free | reload
+type Move = play | solution | best_back | turn_the_page | fill_or_free | reload
 
 const moves: List<Move> = [
-  :play, :play, :play, :play, :play, :turn_the_page, :turn_the_page, :fill_or_free, :fill_or_free,
-  :reload,
+  :play, :play, :play, :play, :play, :play, :solution, :best_back, :turn_the_page, :turn_the_page,
+  :fill_or_free, :fill_or_free, :fill_or_free, :reload,
 ]
 
 test "three tabs keep the model's games, whichever of their saves fail" {
@@ -187,38 +171,36 @@ test "three tabs keep the model's games, whichever of their saves fail" {
   tabs = List.filled_by(3, _ => open_tab("/?sheet=hatchling-1"))
   var players = List.filled(3, Player {}), stored = Map<Int, Game>()
   var is_full = false, late_saves = 0
-  for _ in 0..60 {
+  for step in 0..60 {
     who = rng.below(3)
     tab = tabs[who]
     edit player = players[who]
-    match moves[rng.below(moves.size)] {
+    (before, was_behind) = (player.sees(player.number, stored), player.has_unsaved())
+    move = moves[rng.below(moves.size)]
+    match move {
       :play => {
-        var game = player.sees(player.number, stored)
-        ways =
-          solutions.filter(it => game.words.size < it.size and it[..game.words.size] == game.words)
-        if player.number == 2 {
-          // This word runs off along a diagonal, so it never collides or solves a puzzle.
-          play(tab, "banana")
-          game.words.push("banana")
-        } else if ways.is_empty() {
-          tab.click("Start over")
-          tab.click("Unfold it")
-          game.words.clear()
+        // BANANA runs off along a diagonal, so it never collides or solves a puzzle.
+        next: List<Text> = if player.number == 2 { ["banana"] } else { before.next_words() }
+        if next.is_empty() {
+          start_over(tab)
+          player.lay([], stored, step)
         } else {
-          way = ways[rng.below(ways.size)]
-          play(tab, way[game.words.size])
-          game.words.push(way[game.words.size])
-          if game.words == way { game.best = min(game.best else way.size, way.size) }
+          word = next[rng.below(next.size)]
+          play(tab, word)
+          player.lay(before.words + [word], stored, step)
         }
-
-        if not is_full and not player.unsaved.is_empty() { late_saves += 1 }
-        player.unsaved[player.number] = game
-
-        // Full storage still takes a text that's no longer than the last.
-        if not (is_full and says_unsaved(tab)) {
-          stored = Map.of([1, 2], number => (number, player.sees(number, stored)))
-          player.unsaved = Map()
-        }
+      }
+      :solution => {
+        tab.click("Solution")
+        player.take_help(tab.texts(css("ol.route li")))
+        tab.click("Solution")
+      }
+      :best_back => {
+        best = before.best else continue
+        if best.words == before.words { continue }
+        tab.click("Bring back best")
+        if not before.words.is_empty() and not before.is_solved() { tab.click("Bring it back") }
+        player.lay(best.words, stored, step)
       }
       :turn_the_page => {
         tab.click(if player.number == 1 { "Next sheet" } else { "Previous sheet" })
@@ -230,18 +212,23 @@ test "three tabs keep the model's games, whichever of their saves fail" {
       }
       :reload => {
         tab.reload()
-        player.unsaved = Map()
+        player.reload()
       }
+    }
+
+    if move is :play | :solution | :best_back {
+      if not is_full and was_behind { late_saves += 1 }
+
+      // Full storage still takes a text that's no longer than the last.
+      if not (is_full and says_unsaved(tab)) { player.save(edit stored) }
     }
 
     for i, it in players {
       game = it.sees(it.number, stored)
-
-      // None of the solutions earns a scale.
-      best = if game.best is some(fewest) { " Best: {fewest} words, 0 scales" } else { "" }
-      expect title(tabs[i]) == "Hatchling {it.number}{best}"
+      expect title(tabs[i]) == "Hatchling {it.number}{game.best_note()}"
       expect played_letters(tabs[i]) == game.words.join("")
-      expect says_unsaved(tabs[i]) == not it.unsaved.is_empty()
+      expect says_helped(tabs[i]) == game.is_helped
+      expect says_unsaved(tabs[i]) == it.has_unsaved()
     }
   }
 

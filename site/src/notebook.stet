@@ -38,10 +38,6 @@ pub fn Notebook.write(edit self, sheet: Sheet, progress: Progress) {
   @last_played = sheet.key()
 }
 
-pub fn Notebook.give(edit self, sheet: Sheet, words: [Text]) {
-  @sheets[sheet.key()] = @progress(sheet).with_given(words)
-}
-
 // This notebook with the games of a newer one put over it.
 pub fn Notebook.under(self, newer: Notebook) -> Notebook {
   claim every key: Text {
@@ -91,3 +87,13 @@ pub fn Notebook.first_unsolved(self, level: Level) -> Sheet {
 
   :numbered(level, last_number)
 }
+
+// What a tab has done since its last save that worked.
+pub data Unsaved { moves: Notebook = Notebook {}, help: Notebook = Notebook {} }
+
+pub fn Unsaved.give(edit self, sheet: Sheet, words: [Text]) {
+  @help.sheets[sheet.key()] = @help.progress(sheet).with_given(words)
+}
+
+// Taking help isn't playing, so that goes underneath, where it can't replace another tab's words.
+pub fn Unsaved.over(self, stored: Notebook) -> Notebook { @help.under(stored).under(@moves) }

@@ -6,7 +6,7 @@ import storage
 import tab
 import time
 import widgets/toasts
-import ./notebook { Notebook }
+import ./notebook { Notebook, Unsaved }
 import ./round { Round }
 import ./salvage { salvage }
 import ./sheet { Sheet }
@@ -21,14 +21,9 @@ live other_tabs = storage.watch(key, on.outside_change: @stored = read_over(@sto
 data Stored { notebook: Notebook = Notebook {}, last_damaged_text: Text? = none }
 
 var stored = read_over(Stored {})
+var unsaved = Unsaved {}
 
-// The sheets that this tab has played since its last save that worked, and the help that it's
-// taken.
-var unsaved = Notebook {}
-var unsaved_help = Notebook {}
-
-// Taking help isn't playing, so that goes underneath, where it can't replace another tab's words.
-pub live notebook = @unsaved_help.under(@stored.notebook).under(@unsaved)
+pub live notebook = @unsaved.over(@stored.notebook)
 
 // This is read once, so that neither midnight nor playing in another tab changes the open sheet.
 var resumed = @stored.notebook.sheet_to_resume(today())
@@ -66,7 +61,7 @@ pub fn save(change: Change) {
     :move(round) => write(round)
     // This is looked up afresh, since another tab may have just bettered it.
     :best_back => write(@progress.best(@sheet.puzzle())?.round else return)
-    :help(given) => @unsaved_help.give(@sheet, given)
+    :help(given) => @unsaved.give(@sheet, given)
   }
 
   @slot.set(@notebook)
@@ -74,12 +69,11 @@ pub fn save(change: Change) {
   // Over damaged text, a slot skips a save that's the same as the last value that it could read.
   if @slot.has_failed or @slot.is_unreadable { return }
   @stored.notebook = @notebook
-  @unsaved = Notebook {}
-  @unsaved_help = Notebook {}
+  @unsaved = Unsaved {}
 }
 
 fn write(round: Round) {
-  @unsaved.write(@sheet, @progress.after(round, Clock.now().ms()))
+  @unsaved.moves.write(@sheet, @progress.after(round, Clock.now().ms()))
 }
 
 // Damaged text takes away none of the games that this tab has already read.
