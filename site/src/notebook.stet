@@ -18,7 +18,7 @@ pub fn Notebook.progress(self, sheet: Sheet) -> Progress {
 }
 
 // A bare count is solved too.
-fn Notebook.is_solved(self, sheet: Sheet) -> Bool {
+pub fn Notebook.is_solved(self, sheet: Sheet) -> Bool {
   claim result == (@sheets.get(sheet.key())?.fewest_words is not none)
 
   @progress(sheet).fewest_words is not none

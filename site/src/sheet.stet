@@ -10,6 +10,8 @@ pub type Sheet = numbered(level: Level, number: Number) | daily(time.Date) | doo
 
 pub const first_sheet = Sheet.numbered(:hatchling, 1)
 
+const daily_level = Level.drake
+
 pub fn Sheet.key(self) -> Text {
   match self {
     :numbered(level, number) => "{level.name}-{number}"
@@ -50,9 +52,21 @@ pub fn Sheet.title(self) -> Text {
 // A doodle has no pearls. A day's seed is its date as a number, which is past every puzzle's
 // number.
 pub fn Sheet.puzzle(self) -> Puzzle? {
+  claim result?.par() == @par()
+
   match self {
     :numbered(level, number) => set_puzzle(level, number)
-    :daily(date) => set_puzzle(:drake, Int(date.year) * 10_000 + Int(date.month) * 100 + date.day)
+    :daily(date) =>
+      set_puzzle(daily_level, Int(date.year) * 10_000 + Int(date.month) * 100 + date.day)
+    :doodle => none
+  }
+}
+
+// This is much quicker than setting the puzzle.
+pub fn Sheet.par(self) -> Int? {
+  match self {
+    :numbered(level, _) => level.words
+    :daily(_) => daily_level.words
     :doodle => none
   }
 }
