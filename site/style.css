@@ -46,6 +46,11 @@ body { background: var(--desk) }
   gap: 0 2rem;
 }
 
+.corner {
+  display: flex;
+  margin-left: auto;
+}
+
 h1 {
   font-size: 1.65rem;
   white-space: nowrap;

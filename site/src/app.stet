@@ -1,6 +1,7 @@
 import widgets/dialog
 import widgets/tabs
 import widgets/toasts
+import ./album { AlbumButton }
 import ./board { Board, Paints }
 import ./chooser { Kinds, SheetTitle }
 import ./clouds { Clouds }
@@ -29,7 +30,7 @@ view Page() {
     <header>
       <h1>"The Paper Dragon"</h1>
       <Kinds/>
-      <HelpButton/>
+      <div class="corner"><AlbumButton/><HelpButton/></div>
     </header>
     <main>
       <tabs.Panel id="kinds" class="table">

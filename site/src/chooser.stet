@@ -60,7 +60,7 @@ pub view SheetTitle() {
     </Step>
     <h2>
       {saves.sheet.title()}
-      if game.best is some(best) { <small>" Best: {best.in_words()}"</small> }
+      if game.best is some(best) { " " <small>"Best: {best.in_words()}"</small> }
     </h2>
     <Step to={saves.next} label="Next sheet"><Icon name={icons.chevron_right}/></Step>
   </div>

@@ -26,6 +26,10 @@ pub fn placed(corner: Corner, heading: Heading = :east) -> Text {
   "translate({corner.x * square} {corner.y * square}) rotate({angle(heading)})"
 }
 
+pub fn points_from_tail(corners: [Corner]) -> Text {
+  ([tail] + corners).map(corner => "{corner.x * square},{corner.y * square}").join(" ")
+}
+
 // The outline of a piece of paper that runs east from the origin. Real paper that's folded through
 // a right angle has a diagonal crease, so each end leans one way or the other, or is cut square.
 pub fn outline(start: Turn?, end: Turn?, length: Int = square) -> Text {

@@ -1,4 +1,3 @@
-.help-button { margin-left: auto }
 .help { width: min(52rem, 100vw - 1.5rem); max-width: none }
 
 h2 {

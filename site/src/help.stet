@@ -10,7 +10,7 @@ import ./picture { Picture }
 pub view HelpButton() {
   var is_open = false
 
-  <button class="ghost help-button" aria-label="How to play" on.click={@is_open = true}>
+  <button class="ghost" aria-label="How to play" on.click={@is_open = true}>
     <Icon name={icons.circle_help}/><span class="wide-only">"How to play"</span>
   </button>
   if @is_open {

@@ -1,7 +1,7 @@
 // Marks on the board that aren't part of the dragon: where it could go, and where it can't.
-import ./geometry { placed, square }
+import ./geometry { placed, points_from_tail, square }
 import ./grid { Corner, Heading }
-import ./strip { Strip, tail }
+import ./strip { Strip }
 
 // The corner where the next letter lands, and the two ways that it could fold from there.
 pub view Fork(strip: Strip) {
@@ -39,7 +39,5 @@ pub view Clash(strip: Strip, letter: u8) {
 }
 
 pub view Route(corners: [Corner]) {
-  points = ([tail] + corners).map(corner => "{corner.x * square},{corner.y * square}")
-
-  <polyline class="route" points={points.join(" ")}/>
+  <polyline class="route" points={points_from_tail(corners)}/>
 }
