@@ -1,5 +1,5 @@
 .album {
-  width: min(58rem, 100vw - 1.5rem);
+  width: min(43rem, 100vw - 1.5rem);
   max-width: none;
   scroll-padding-top: 4rem;
 }
@@ -41,7 +41,7 @@ h3 { font-size: 1.2rem }
 
 ul {
   display: grid;
-  grid-template-columns: repeat(auto-fill, minmax(7.75rem, 1fr));
+  grid-template-columns: repeat(auto-fill, minmax(min(9rem, 45%), 1fr));
   gap: 0.75rem;
   margin: 0;
   padding: 0;

@@ -8,7 +8,7 @@ import ./sheet { Sheet }
 import ./shelves { Keepsake, Shelf, shelves }
 
 // Each entry's puzzle has to be set to draw its pearls, so this is what keeps the album quick.
-const page_size = 12
+const page_size = 8
 
 pub view AlbumButton() {
   var is_open = false

@@ -78,18 +78,18 @@ test "a bare count is pictured by its pearls alone, and the keyboard can choose 
 
 test "a long shelf has pages that fit a phone, and counts what's on all of them" {
   set_time_limit(120s)
-  tab = open_with(bare_counts(997))
+  tab = open_with(bare_counts(993))
   tab.resize(340, 640)
   expect not tab.overflows_horizontally(css("html"))
   tab.click("Album")
-  expect titles(tab) == List.filled_by(12, i => "Elder {i + 1}")
-  expect tab.is_visible("997 solved, 997 under par")
+  expect titles(tab) == List.filled_by(8, i => "Elder {i + 1}")
+  expect tab.is_visible("993 solved, 993 under par")
   tab.click(css(".album nav button", text: "2"))
-  expect titles(tab) == List.filled_by(12, i => "Elder {i + 13}")
-  tab.click(css(".album nav button", text: "84"))
-  expect titles(tab) == ["Elder 997"] and not tab.overflows_horizontally(css(".album"))
+  expect titles(tab) == List.filled_by(8, i => "Elder {i + 9}")
+  tab.click(css(".album nav button", text: "125"))
+  expect titles(tab) == ["Elder 993"] and not tab.overflows_horizontally(css(".album"))
 
   // Another tab leaves it with fewer pages.
-  tab.store(:local, "paper-dragon", bare_counts(14))
-  expect titles(tab) == ["Elder 13", "Elder 14"]
+  tab.store(:local, "paper-dragon", bare_counts(10))
+  expect titles(tab) == ["Elder 9", "Elder 10"]
 }
