@@ -97,3 +97,10 @@ test "a misspelling isn't suggested, though it's played if it's typed in full" {
   play(tab, "emited")
   expect played_letters(tab) == "emited"
 }
+
+test "PAP is offered nine completions, and PAPER is one" {
+  tab = open_tab("/?sheet=doodle")
+  tab.type("Your word", "pap")
+  offered = tab.texts(css("[aria-label='Starting with PAP'] [role=option]"))
+  expect offered.size == 9 and offered.has("paper")
+}

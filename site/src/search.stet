@@ -59,8 +59,16 @@ fn completions(dragon: Dragon, draft: Str) -> List<Text> {
     word.starts_with(draft) and word != draft and dragon.accepts(word)
   }
 
-  longer = starting_with(draft).filter(word => word != draft)
-  first_fitting(dragon, draft, longer.sorted_by(word => word.size))
+  longer = starting_with(draft).filter(word => word != draft).sorted_by(word => word.size)
+  var found = first_fitting(dragon, draft, longer)
+
+  // Words that repeat a path take the places that are left.
+  for word in longer {
+    if found.size >= group_size { break }
+    if not found.has(word) and not is_misspelled(word) and dragon.accepts(word) { found.push(word) }
+  }
+
+  found.sorted_by(word => (word.size, word[..]))
 }
 
 // The draft needn't be a word, so a path can be sketched with any letters, such as "abbab".

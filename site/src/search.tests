@@ -40,3 +40,17 @@ test "words that go on past the draft each take a different path" {
   paths = words.filter(word => word.size > 2).map(word => word.bytes.map(turn_for))
   expect paths.size > 1 and Set.of(paths).size == paths.size
 }
+
+test "spare places go to the other completions that fit, and none is taken from a new path" {
+  (played, draft) = (each("a", "paper", "extreme"), each("s", "pap", "drea", "emit", "cat", "ban"))
+  dragon = Dragon.from_words([played])
+  fitting = starting_with(draft).filter(word => {
+    word != draft and not is_misspelled(word) and dragon.accepts(word)
+  })
+
+  words = completions(dragon, draft)
+  expect words.size == min(fitting.size, 9) and Set.of(words).size == words.size
+  expect words.map(word => word.size) == words.map(word => word.size).sorted()
+  paths = Set.of(fitting.map(word => word.bytes.map(turn_for)))
+  expect Set.of(words.map(word => word.bytes.map(turn_for))).size == min(paths.size, 9)
+}
