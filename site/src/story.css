@@ -11,6 +11,13 @@
 
 .tools button { padding-inline: 0.5rem }
 
+h3 {
+  color: var(--muted-foreground);
+  font: 600 0.75rem var(--font-sans);
+  letter-spacing: 0.1em;
+  text-transform: uppercase;
+}
+
 .story ol {
   display: flex;
   flex-wrap: wrap;

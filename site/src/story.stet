@@ -9,7 +9,8 @@ pub view Story() {
       for i, word in game.dragon.words key i { <li>{word}</li> }
     </ol>
     if game.shown_route is some(route) {
-      <ol class="route" aria-label="The route's words">
+      <h3 id="route-label">"The Solution's words"</h3>
+      <ol class="route" aria-labelledby="route-label">
         for i, word in route.words key i { <li>{word}</li> }
       </ol>
     }

@@ -42,6 +42,8 @@ test "the solution is drawn when it's asked for, and only on that sheet" {
   expect tab.count(css(".route")) == 0
   tab.click("Solution")
   expect tab.texts(css("ol.route li")) == ["dreamer", "find", "unite"]
+  expect tab.is_visible(css("h3", text: "The Solution's words"))
+  expect tab.name_of(css("ol.route")).lower_ascii() == "the solution's words"
   points = tab.attribute(css("#board .route"), "points") else ""
   expect points.starts_with("0,0 100,0 100,100 0,100 0,200 100,200 100,300 200,300 ")
   expect points.words().list().size == 17
