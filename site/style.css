@@ -68,6 +68,7 @@ h1 {
 
 .night {
   position: relative;
+  container-type: size;
   overflow: hidden;
   border-radius: 1rem;
   background: radial-gradient(circle at 50% 40%, #26336b, var(--night) 80%);

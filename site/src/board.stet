@@ -1,5 +1,5 @@
 // The board: the grid, the pearls, and the dragon with its letters.
-import extra/zoomable { Zoomable }
+import extra/zoomable { Zoom, Zoomable }
 import ./creature { Body, Head }
 import ./geometry { Frame, inside_of, placed, square }
 import ./grid { Corner }
@@ -10,22 +10,27 @@ import ./strip { Fold }
 const view_side = 1000
 
 pub view Board(picture: Picture) {
-  <Zoomable id="board" label="Board" fills={true}><Drawing picture={picture}/></Zoomable>
+  var zoom = Zoom.new()
+
+  <Zoomable id="board" label="Board" fills={true} zoom={edit @zoom}>
+    <Drawing picture={picture} zoom={@zoom.scale}/>
+  </Zoomable>
 }
 
 // The view box stays the same, and the scene moves inside it, so that CSS can ease each change.
-pub view Drawing(picture: Picture, least_span: Int = 5) {
+pub view Drawing(picture: Picture, least_span: Int = 5, zoom: F64 = 1.0) {
   live frame = picture.frame(least_span)
 
   <svg
     viewBox="{-view_side / 2} {-view_side / 2} {view_side} {view_side}"
     role="img"
     aria-label={picture.description()}
+    style.--zoom="{zoom}"
   >
     <g class="camera" style.scale="{F64(view_side) / F64(@frame.side)}">
       <g class="camera" style.translate="{-@frame.x}px {-@frame.y}px">
         <Grid frame={@frame}/>
-        <Scene picture={picture}/>
+        <Scene picture={picture} frame={@frame}/>
       </g>
     </g>
   </svg>
@@ -64,13 +69,15 @@ view Grid(frame: Frame) {
   />
 }
 
-view Scene(picture: Picture) {
+view Scene(picture: Picture, frame: Frame) {
   strip = picture.strip
 
   if not picture.route.is_empty() { <Route corners={picture.route}/> }
   <Body strip={strip} played={picture.played} is_dancing={picture.is_finished}/>
   <Head strip={strip}/>
-  if picture.offending_letter is none and not picture.is_finished { <Fork strip={strip}/> }
+  if picture.offending_letter is none and not picture.is_finished {
+    <Fork strip={strip} frame={frame}/>
+  }
   <Letters picture={picture}/>
   for i, fold in strip.folds key i {
     if fold.is_scale { <Scale fold={fold}/> }

@@ -1,4 +1,4 @@
-import test_tabs { BrowserTab, css, open_tab }
+import test_tabs { BrowserTab, css, open_tab, wait }
 import ./helpers { letters, play }
 
 with test_tabs
@@ -59,4 +59,32 @@ test "letters are inside their bends, and dark wherever a draft's paper is under
   expect letters(tab, "#board .on-plain-paper") == ""
   tab.type("Your word", "ap")
   expect letters(tab, "#board .on-plain-paper") == "tap"
+}
+
+test "on a phone, the labels by the head can be read, however it faces or far it strays" {
+  set_time_limit(120s)
+  tab = open_tab("/?sheet=elder-2")
+  tab.resize(390, 800)
+  board = tab.bounding_box(css("#board"))
+  var headings = Set<Text>()
+  for words in ["paper tiger", "banana bananas", "a", "banana banana banana a", "a"] {
+    play(tab, words)
+    wait(1s)
+    headings.add(tab.attribute(css("#board .labels"), "class") else "")
+    [vowel, consonant] = tab.bounding_boxes(css("#board .fork text")) else panic("expected two")
+    expect not vowel.overlaps(consonant)
+    for box in [vowel, consonant] {
+      // A line of 11-pixel type is about 12.5 pixels tall.
+      expect 12.5 <= box.height <= 16.0
+      expect board.x <= box.x and box.x + box.width <= board.x + board.width
+      expect board.y <= box.y and box.y + box.height <= board.y + board.height
+    }
+  }
+
+  expect headings.size == 4
+
+  // Zooming in mustn't let them hide the dragon.
+  tab.click("Zoom in")
+  wait(1s)
+  expect 12.5 <= tab.bounding_box(css("#board text.vowel")).height <= 16.0
 }

@@ -1,27 +1,33 @@
 // Marks on the board that aren't part of the dragon: where it could go, and where it can't.
-import ./geometry { placed, points_from_tail, square }
+import ./geometry { Frame, placed, points_from_tail, square }
 import ./grid { Corner, Heading }
 import ./strip { Strip }
 
 // The corner where the next letter lands, and the two ways that it could fold from there.
-pub view Fork(strip: Strip) {
+pub view Fork(strip: Strip, frame: Frame) {
+  (left, right) = (strip.heading().turned(:left), strip.heading().turned(:right))
+
+  // marks.css sizes the labels for the screen, and keeps them inside the frame.
   <g class="fork" transform={placed(strip.ahead())}>
-    <Branch heading={strip.heading().turned(:left)} kind="vowel"/>
-    <Branch heading={strip.heading().turned(:right)} kind="consonant"/>
+    <Arrow class="vowel" heading={left}/>
+    <Arrow class="consonant" heading={right}/>
     if not strip.faces_itself() { <circle r="9"/> }
+    <g
+      class="labels facing-{strip.heading().name}"
+      style.--frame-side="{frame.side}"
+      style.--frame-x="{frame.x - strip.ahead().x * square}px"
+      style.--frame-y="{frame.y - strip.ahead().y * square}px"
+    >
+      <text class="vowel {left.name}">"vowel"</text>
+      <text class="consonant {right.name}">"consonant"</text>
+    </g>
   </g>
 }
 
-view Branch(heading: Heading, kind: Literal) {
+view Arrow(heading: Heading, ...path) {
   (x, y) = (heading.dx, heading.dy)
 
-  <g class={kind}>
-    <path transform="matrix({x} {y} {-y} {x} 0 0)" d="M18,0H74M64,-9 75,0 64,9"/>
-    // A label beside a sideways arrow would hide the corner that it points at, so it goes below.
-    <text x={x * 62} y={if y == 0 { 24 } else { y * (square - 13) }}>
-      {kind}
-    </text>
-  </g>
+  <path transform="matrix({x} {y} {-y} {x} 0 0)" d="M18,0H74M64,-9 75,0 64,9" .../>
 }
 
 // A ring round the corner that's in the way, with the offending letter pinned to it.
