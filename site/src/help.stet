@@ -22,6 +22,7 @@ pub view HelpButton() {
       </p>
       <Examples/>
       <Tips/>
+      <BestAndHelp/>
       <footer><button class="primary" on.click={@is_open = false}>"Start folding"</button></footer>
     </dialog.Dialog>
   }
@@ -61,5 +62,21 @@ view Tips() {
       "Sketch a path with any letters, such as ABBAB, to see real words that fold the same way."
     </li>
     <li>"The list has {all_words().size.with_commas()} words. Enter or a space plays one."</li>
+  </ul>
+}
+
+view BestAndHelp() {
+  <h3>"Best and help"</h3>
+  <ul>
+    <li>
+      "Each puzzle keeps your Best dragon. Fewer words is better, then unhelped, then more scales. "
+      "On a tie, the earlier one stays."
+    </li>
+    <li>
+      "A word that Hint offers or Solution shows is given on that puzzle for good. A result is "
+      "helped if it holds a word that was given before its last pearl. Suggestions are free, and "
+      "later help never spoils a result."
+    </li>
+    <li>"Bring back best puts that dragon on the board again, and the Album shows them all."</li>
   </ul>
 }
