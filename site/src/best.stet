@@ -1,6 +1,6 @@
 // A sheet's best result, and what makes one result better than another.
 import json { Json }
-import ./dragon { Dragon }
+import ./dragon { Dragon, same_words_same_path }
 import ./puzzle { Puzzle }
 import ./round { Round }
 
@@ -21,7 +21,29 @@ pub type Best { pub readonly count: Int, pub readonly round: Round?, pub readonl
   }
 
 pub fn Best.new(puzzle: Puzzle?, saved: SavedBest) -> Best {
+  claim result.count == saved.count
+  claim if result.round is some(it) {
+    it.puzzle == puzzle
+      and it.dragon.words.is_prefix_of(saved.solve.words)
+      and result.is_helped == saved.solve.is_helped
+  }
+
+  // Words that do solve the puzzle in that count never become a bare count.
+  claim every real: Round {
+    if real.puzzle == puzzle and real.is_solved() and real.dragon.words == saved.solve.words {
+      saved.count != real.dragon.words.size or result.has_words(real.dragon.words)
+    }
+  }
+
   round = Round(puzzle, saved.solve.words)
+  prove every real: Round {
+    if real.puzzle == puzzle and real.dragon.words == round.dragon.words and real.is_solved() {
+      round.is_solved()
+    }
+  } by {
+    same_words_same_path(real.dragon, round.dragon)
+  }
+
   if round.is_solved() and round.dragon.words.size == saved.count {
     Best { count: saved.count, round, is_helped: saved.solve.is_helped }
   } else {
@@ -33,7 +55,20 @@ pub fn Best.has_words(self, words: [Text]) -> Bool {
   @round is some(it) and it.dragon.words == words
 }
 
-pub fn Best.beats(self, other: Best) -> Bool { @rank() < other.rank() }
+pub fn Best.beats(self, other: Best) -> Bool {
+  claim result == is_better(self, other)
+
+  @rank() < other.rank()
+}
+
+// Fewer words is better, then unhelped, then more scales.
+pub spec fn is_better(a: Best, b: Best) -> Bool {
+  if a.count != b.count { return a.count < b.count }
+  ours = a.round else return false
+  theirs = b.round else return true
+  if a.is_helped != b.is_helped { return b.is_helped }
+  ours.dragon.strip.scales() > theirs.dragon.strip.scales()
+}
 
 // The lower rank is the better. Any dragon beats a bare count of as many words.
 fn Best.rank(self) -> (Int, Bool, Bool, Int) {
@@ -50,6 +85,11 @@ pub fn Best.in_words(self) -> Text {
 
 // On a full tie this is the earlier, or else the one that was standing.
 pub fn better(puzzle: Puzzle?, standing: SavedBest, rival: SavedBest) -> SavedBest {
+  spec ours = Best(puzzle, standing)
+  spec theirs = Best(puzzle, rival)
+  spec wins_a_tie = not is_better(ours, theirs) and rival.solve.at_ms < standing.solve.at_ms
+  claim result == if is_better(theirs, ours) or wins_a_tie { rival } else { standing }
+
   (a, b) = (Best(puzzle, standing), Best(puzzle, rival))
   if (b.rank(), rival.solve.at_ms) < (a.rank(), standing.solve.at_ms) { rival } else { standing }
 }

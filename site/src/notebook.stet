@@ -40,10 +40,13 @@ pub fn Notebook.write(edit self, sheet: Sheet, progress: Progress) {
 
 // This notebook with the games of a newer one put over it.
 pub fn Notebook.under(self, newer: Notebook) -> Notebook {
+  claim result.last_played == if newer.last_played == "" { @last_played } else { newer.last_played }
   claim every key: Text {
     match (@sheets.get(key), newer.sheets.get(key)) {
-      (some(earlier), some(later)) =>
-        result.sheets.get(key) == earlier.under(later, Sheet.from_key(key))
+      (some(earlier), some(later)) => result.sheets.get(key) is some(kept)
+        and kept == earlier.under(later, Sheet.from_key(key))
+        and kept.words == later.words
+        and (every word in earlier.given + later.given { kept.given.has(word) })
       (none, some(later)) => result.sheets.get(key) == later
       (earlier, none) => result.sheets.get(key) == earlier
     }
@@ -92,8 +95,19 @@ pub fn Notebook.first_unsolved(self, level: Level) -> Sheet {
 pub data Unsaved { moves: Notebook = Notebook {}, help: Notebook = Notebook {} }
 
 pub fn Unsaved.give(edit self, sheet: Sheet, words: [Text]) {
+  claim every word in words { @help.progress(sheet).given.has(word) }
+  claim identical(@moves, old @moves) and @help.last_played == old @help.last_played
+
   @help.sheets[sheet.key()] = @help.progress(sheet).with_given(words)
 }
 
 // Taking help isn't playing, so that goes underneath, where it can't replace another tab's words.
-pub fn Unsaved.over(self, stored: Notebook) -> Notebook { @help.under(stored).under(@moves) }
+pub fn Unsaved.over(self, stored: Notebook) -> Notebook {
+  claim every key, was in stored.sheets {
+    result.sheets.get(key) is some(now)
+      and now.words == (@moves.sheets.get(key)?.words else was.words)
+      and (every word in was.given { now.given.has(word) })
+  }
+
+  @help.under(stored).under(@moves)
+}

@@ -56,14 +56,31 @@ fn jumbled(dragon: Dragon) -> List<Text> {
 
 fn completions(dragon: Dragon, draft: Str) -> List<Text> {
   claim every word in result {
-    word.starts_with(draft) and word != draft and dragon.accepts(word)
+    word.starts_with(draft) and word != draft and dragon.accepts(word) and not is_misspelled(word)
+  }
+
+  // No place is left empty while another completion fits.
+  claim if result.size < group_size {
+    every word in all_words() {
+      if word.starts_with(draft) and word != draft and dragon.accepts(word) {
+        is_misspelled(word) or result.has(word)
+      }
+    }
   }
 
   longer = starting_with(draft).filter(word => word != draft).sorted_by(word => word.size)
   var found = first_fitting(dragon, draft, longer)
 
   // Words that repeat a path take the places that are left.
-  for word in longer {
+  for at, word in longer {
+    invariant every kept in found {
+      longer.has(kept) and dragon.accepts(kept) and not is_misspelled(kept)
+    }
+
+    invariant every seen in longer[..at] {
+      found.has(seen) or is_misspelled(seen) or not dragon.accepts(seen)
+    }
+
     if found.size >= group_size { break }
     if not found.has(word) and not is_misspelled(word) and dragon.accepts(word) { found.push(word) }
   }
