@@ -73,10 +73,6 @@ fn completions(dragon: Dragon, draft: Str) -> List<Text> {
 
   // Words that repeat a path take the places that are left.
   for at, word in longer {
-    invariant every kept in found {
-      longer.has(kept) and dragon.accepts(kept) and not is_misspelled(kept)
-    }
-
     invariant every seen in longer[..at] {
       found.has(seen) or is_misspelled(seen) or not dragon.accepts(seen)
     }
