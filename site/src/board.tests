@@ -65,11 +65,13 @@ test "on a phone, the labels by the head can be read, however it faces or far it
   set_time_limit(120s)
   tab = open_tab("/?sheet=elder-2")
   tab.resize(390, 800)
-  board = tab.bounding_box(css("#board"))
+  tab.click("Solution")
+  expect tab.bounding_box(css("h3", text: "The Solution's words")).height >= 11.0
   var headings = Set<Text>()
   for words in ["paper tiger", "banana bananas", "a", "banana banana banana a", "a"] {
     play(tab, words)
     wait(1s)
+    board = tab.bounding_box(css("#board"))
     headings.add(tab.attribute(css("#board .labels"), "class") else "")
     [vowel, consonant] = tab.bounding_boxes(css("#board .fork text")) else panic("expected two")
     expect not vowel.overlaps(consonant)
