@@ -31,7 +31,9 @@ test "each letter is drawn on the corner that it reaches" {
   expect tab.attribute(css("#board .fork"), "transform") == "translate(-200 300) rotate(0)"
 
   // The head faces west, so its left is the south.
-  expect tab.attribute(css(".fork .vowel path"), "transform") == "matrix(0 1 -1 0 0 0)"
+  expect tab.attribute(css(".fork path.vowel"), "transform") == "matrix(0 1 -1 0 0 0)"
+  expect tab.texts(css(".fork .south")) == ["vowel"]
+    and tab.texts(css(".fork .north")) == ["consonant"]
 }
 
 test "a word that collides is refused whole, with the offending letter marked" {
