@@ -1,6 +1,6 @@
 // A dragon is a strip that's made of whole words from the list.
 import ./lexicon { is_listed }
-import ./strip { Strip, same_letters_same_path, would_collide }
+import ./strip { Mismatch, Strip, same_letters_same_path, starts_by_folding_like, would_collide }
 
 // A collision holds the position of the offending letter in its word.
 pub type Refusal = collides(at: Size) | unlisted
@@ -70,6 +70,23 @@ pub fn Dragon.add(edit self, word: Str) -> Refusal? {
   }
 
   refusal
+}
+
+pub type SwapRefusal = unlisted | other_shape | collides(Mismatch)
+
+// The position in the strip of a word's first letter.
+pub fn Dragon.start_of(self, index: Size) -> Size { @words[..index].sum(word => word.size) }
+
+// Puts a word in the place of one that folds the same way, or else changes nothing.
+pub fn Dragon.swap(edit self, index: Size, word: Str) -> SwapRefusal? {
+  require index < @words.size
+
+  if not is_listed(word) { return :unlisted }
+  chosen = @words[index]
+  if word.size != chosen.size or not starts_by_folding_like(word, chosen) { return :other_shape }
+  if @strip.respell(@start_of(index), word) is some(mismatch) { return :collides(mismatch) }
+  @words[index] = word
+  none
 }
 
 // Grows a dragon from these words, and stops at the first that's refused.

@@ -35,3 +35,38 @@ test "a trial shows the letters that fit" {
 test "regrowing a dragon stops at the first word that's refused" {
   expect Dragon.from_words(["paper", each("flame", "qqq"), "tiger"]).words == ["paper"]
 }
+
+fn swapped(words: [Text], index: Size, word: Str) -> (SwapRefusal?, Dragon) {
+  var dragon = Dragon.from_words(words)
+  refusal = dragon.swap(index, word)
+  (refusal, dragon)
+}
+
+test "a swap gives the dragon that would have grown from the new word" {
+  expect swapped(["paper", "tiger"], 0, "lemon") == (none, Dragon.from_words(["lemon", "tiger"]))
+  expect swapped(["cat", "dog", "cat"], 2, "hen")
+    == (none, Dragon.from_words(["cat", "dog", "hen"]))
+}
+
+test "a swap is refused for a word that isn't listed, whatever its shape" {
+  expect swapped(["paper"], 0, each("bobob", "qq", ""))
+    == (some(:unlisted), Dragon.from_words(["paper"]))
+}
+
+test "a swap is refused for a word that's longer, shorter, or has its vowels elsewhere" {
+  expect swapped(["paper"], 0, each("papers", "cape", "apple", "daddy"))
+    == (some(:other_shape), Dragon.from_words(["paper"]))
+}
+
+test "a swap has to keep a letter that it shares with an earlier or a later word" {
+  words: List<Text> = ["paper", "fleet"]
+  dragon = Dragon.from_words(words)
+  expect swapped(words, 0, "lemon") == (some(:collides(Mismatch { at: 3, held: 'e' })), dragon)
+  expect swapped(words, 1, "float") == (some(:collides(Mismatch { at: 2, held: 'e' })), dragon)
+  expect swapped(words, 0, "camel") == (none, Dragon.from_words(["camel", "fleet"]))
+}
+
+test "a scale inside one word may change its letter, but only on both visits" {
+  expect swapped(["emblem"], 0, "unplug") == (none, Dragon.from_words(["unplug"]))
+  expect swapped(["alpha"], 0, "angle").0 == some(:collides(Mismatch { at: 4, held: 'a' }))
+}

@@ -1,5 +1,5 @@
 // A round is the play on one sheet: a dragon, and the puzzle that it's chasing, if there is one.
-import ./dragon { Dragon, goes_on_with, same_words_same_path, spelling }
+import ./dragon { Dragon, SwapRefusal, goes_on_with, same_words_same_path, spelling }
 import ./puzzle { Puzzle }
 import ./strip { same_letters_same_path }
 
@@ -66,6 +66,12 @@ pub fn Round.play(edit self, word: Str) -> Bool {
   }
 
   @dragon.add(word) is none
+}
+
+pub fn Round.swap(edit self, index: Size, word: Str) -> SwapRefusal? {
+  require index < @dragon.words.size and not @is_solved()
+
+  @dragon.swap(index, word)
 }
 
 // The round as it was after its first `count` words.

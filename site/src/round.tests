@@ -23,3 +23,9 @@ test "a doodle takes every word that fits" {
   round = Round(none, ["paper", "tiger", "banana"])
   expect not round.is_solved() and round.dragon.words.size == 3
 }
+
+test "a swap keeps the pearls that were gathered, and the puzzle can be finished after it" {
+  var round = Round(paper_tiger(), ["paper"])
+  expect round.swap(0, "lemon") is none and not round.is_solved()
+  expect round.play("tiger") and round.is_solved()
+}

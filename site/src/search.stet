@@ -1,7 +1,7 @@
 // Searches the list for words that could be played next.
 import ./dragon { Dragon }
 import ./lexicon { all_words, everyday_words, is_misspelled, starting_with }
-import ./strip { turn_for }
+import ./strip { starts_by_folding_like }
 
 const group_size = 9
 
@@ -93,19 +93,6 @@ fn lookalikes(dragon: Dragon, draft: Str) -> List<Text> {
   alike =
     all_words().filter(word => starts_by_folding_like(word, draft) and not word.starts_with(draft))
   first_fitting(dragon, draft, alike.sorted_by(word => word.size))
-}
-
-fn starts_by_folding_like(word: Str, model: Str) -> Bool {
-  claim result
-    == (word.size >= model.size
-      and (every i in 0..model.size { turn_for(word[i]) == turn_for(model[i]) }))
-
-  if word.size < model.size { return false }
-  for i, letter in model.bytes {
-    if turn_for(word[i]) != turn_for(letter) { return false }
-  }
-
-  true
 }
 
 // For variety, no two of the words go on past the draft by the same path.

@@ -1,3 +1,5 @@
+import ./strip { turn_for }
+
 fn offered(played: [Text], draft: Str) -> List<(Text, List<Text>)> {
   suggest(Dragon.from_words(played), draft).map(group => (group.title, group.words))
 }

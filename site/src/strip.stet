@@ -12,6 +12,19 @@ pub fn turn_for(letter: u8) -> Turn {
   if letter is 'a' | 'e' | 'i' | 'o' | 'u' { :left } else { :right }
 }
 
+pub fn starts_by_folding_like(word: Str, model: Str) -> Bool {
+  claim result
+    == (word.size >= model.size
+      and (every i in 0..model.size { turn_for(word[i]) == turn_for(model[i]) }))
+
+  if word.size < model.size { return false }
+  for i, letter in model.bytes {
+    if turn_for(word[i]) != turn_for(letter) { return false }
+  }
+
+  true
+}
+
 // One letter's piece of the strip. It runs along the grid edge that starts at `from`, and then
 // folds at the corner `at`, where the letter is written.
 pub data Fold {
@@ -205,6 +218,31 @@ pub fn Strip.spell(edit self, letters: [u8]) -> Size? {
     if not @push(letter) { return i }
   }
 
+  none
+}
+
+// The letter at this position in a word would share a corner with a different one, `held`.
+pub data Mismatch { at: Size, held: u8 }
+
+// Writes other letters along the same path, from `start` on, or else returns the first that would
+// collide. That can be with a letter further along the strip, which was there first.
+pub fn Strip.respell(edit self, start: Size, letters: [u8]) -> Mismatch? {
+  require start + letters.size <= @folds.size
+  require every i in 0..letters.size { turn_for(letters[i]) == turn_for(@folds[start + i].letter) }
+
+  end = start + letters.size
+  var folds = @folds
+  for i, letter in letters { folds[start + i].letter = letter }
+  for i in start..end {
+    for j, other in folds {
+      is_written = j < i or j >= end
+      if is_written and other.at == folds[i].at and other.letter != folds[i].letter {
+        return Mismatch { at: i - start, held: other.letter }
+      }
+    }
+  }
+
+  @folds = folds
   none
 }
 
