@@ -1,5 +1,5 @@
 // What the page says about the word that's being typed.
-import ./dragon { Dragon, Trial }
+import ./dragon { Dragon, SwapRefusal, Trial }
 import ./grid { Corner }
 import ./lexicon { all_words, starting_with }
 import ./strip { Strip }
@@ -38,7 +38,7 @@ pub fn advise(dragon: Dragon, pearls: [Corner], draft: Str, was_entered: Bool) -
   match refusal {
     some(:collides(at)) => Advice { text: "{refused}{collision(strip, draft[at])}", tone: :bad }
     some(:unlisted) if was_entered or starting_with(draft).is_empty() => Advice {
-      text: "{refused}{draft.upper_ascii()} isn't in the word list.",
+      text: "{refused}{not_listed(draft)}",
       tone: :bad,
     }
     some(:unlisted) => Advice { text: "It fits so far, but it isn't a word yet." }
@@ -55,8 +55,22 @@ pub fn advise(dragon: Dragon, pearls: [Corner], draft: Str, was_entered: Bool) -
   }
 }
 
+pub fn why_not_swapped(chosen: Str, word: Str, refusal: SwapRefusal) -> Text {
+  match refusal {
+    :unlisted => not_listed(word)
+    :other_shape => "{word.upper_ascii()} doesn't fold like {chosen.upper_ascii()}."
+    :collides(it) => "{word.upper_ascii()} doesn't fit there. {mismatch(word[it.at], it.held)}"
+  }
+}
+
+fn not_listed(word: Str) -> Text { "{word.upper_ascii()} isn't in the word list." }
+
 fn collision(strip: Strip, letter: u8) -> Text {
   held = strip.letter_at(strip.ahead()) else return "The {capital(letter)} would run into the tail."
+  mismatch(letter, held)
+}
+
+fn mismatch(letter: u8, held: u8) -> Text {
   "The {capital(letter)} would land on a corner that holds {capital(held)}."
 }
 

@@ -2,7 +2,7 @@
 import widgets/dialog
 import widgets/toasts
 import ./advice { advise }
-import ./dragon { Dragon }
+import ./dragon { Dragon, SwapRefusal }
 import ./grid { Corner }
 import ./hint { hint }
 import ./round { Round }
@@ -68,9 +68,11 @@ pub fn type_in(text: Str) {
 }
 
 fn set_draft(text: Str) {
-  @draft = letters_of(text).first_bytes(longest_draft)
+  @draft = as_draft(text)
   @refusals = 0
 }
+
+pub fn as_draft(text: Str) -> Text { letters_of(in_plain_type(text)).first_bytes(longest_draft) }
 
 fn in_plain_type(text: Str) -> Text {
   var plain = ""
@@ -92,6 +94,15 @@ pub fn enter() {
   } else {
     @refusals += 1
   }
+}
+
+// Swapping a word for itself isn't a move.
+pub fn swap(index: Size, word: Str) -> SwapRefusal? {
+  if word == @dragon.words[index] { return none }
+  var swapped = copy @round
+  refusal = swapped.swap(index, word)
+  if refusal is none { saves.save(:move(swapped)) }
+  refusal
 }
 
 pub fn take_hint() {

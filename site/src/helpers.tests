@@ -23,6 +23,18 @@ pub fn play(tab: BrowserTab, words: Str) {
   }
 }
 
+pub fn choose_word(tab: BrowserTab, index: Int) {
+  tab.click(css(".played li:nth-child({index + 1}) button"))
+}
+
+pub fn swap(tab: BrowserTab, index: Int, word: Str) {
+  choose_word(tab, index)
+  tab.type(css("#swap"), word)
+  tab.press("enter")
+}
+
+pub fn played_words(tab: BrowserTab) -> Text { tab.texts(css(".played li")).join(" ") }
+
 // The text of every element that the selector matches, run together in small letters.
 pub fn letters(tab: BrowserTab, selector: Str) -> Text {
   tab.texts(css(selector)).join("").lower_ascii()

@@ -39,6 +39,24 @@ h3 {
   font: 700 1rem / 1.5 var(--font-heading);
 }
 
+/* A word's button fills its scrap, and has its focus ring inside, where that isn't cut off. */
+.story li:has(button) { padding: 0 }
+
+.played button {
+  padding: 0.15rem 0.9rem;
+  border-radius: 0;
+  color: inherit;
+  font: inherit;
+  cursor: pointer;
+}
+
+.played button:is(:hover, :focus-visible) { background: var(--night) }
+
+.played button:focus-visible {
+  outline: 2px solid var(--gold);
+  outline-offset: -2px;
+}
+
 .story .route li {
   background: var(--gold);
   color: #2a1a3a;

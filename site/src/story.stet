@@ -1,13 +1,13 @@
 // The words that have been played, with the buttons that take them back or help with the next.
 import icons { Icon }
 import ./game
+import ./saves
+import ./swap { SwapBox }
 
 pub view Story() {
   <section class="story">
     <Tools/>
-    <ol class="played" aria-label="Your words">
-      for i, word in game.dragon.words key i { <li>{word}</li> }
-    </ol>
+    <Played/>
     if game.shown_route is some(route) {
       <h3 id="route-label">"The Solution's words"</h3>
       <ol class="route" aria-labelledby="route-label">
@@ -15,6 +15,38 @@ pub view Story() {
       </ol>
     }
   </section>
+}
+
+view Played() {
+  var chosen: Size? = none
+
+  task forget_choice {
+    restart on saves.sheet, game.dragon.words
+
+    @chosen = none
+  }
+
+  <ol class="played" aria-label="Your words">
+    for i, word in game.dragon.words key i {
+      <li>
+        if game.is_solved {
+          {word}
+        } else {
+          <button
+            class="plain"
+            aria-label="Swap {word.upper_ascii()}, word {i + 1}"
+            aria-haspopup="dialog"
+            on.click={@chosen = i}
+          >
+            {word}
+          </button>
+        }
+      </li>
+    }
+  </ol>
+  if @chosen is some(index) and game.dragon.words.get(index) is some(word) {
+    <SwapBox index={index} chosen={word} on.close={@chosen = none}/>
+  }
 }
 
 view Tools() {
