@@ -3,9 +3,11 @@ import icons { Icon }
 import ./advice { capital }
 import ./finder
 import ./game
-import ./strip { turn_for }
+import ./strip { Fold, turn_for }
 
 pub view Entry() {
+  live folds = game.trial.strip.folds[game.dragon.strip.folds.size..].list()
+
   <form class="entry" on.submit={game.enter()}>
     <div class="field" class.refused={game.was_refused}>
       <input
@@ -31,7 +33,7 @@ pub view Entry() {
       />
       <button class="primary">"Fold"</button>
     </div>
-    if game.draft.is_empty() { <Legend/> } else { <Tiles/> }
+    if game.draft.is_empty() { <Legend/> } else { <Tiles word={game.draft} folds={@folds}/> }
     <p id="advice" role="status" class="tone-{game.remark.tone.name}">{game.remark.text}</p>
   </form>
 }
@@ -43,20 +45,19 @@ view Legend() {
   </p>
 }
 
-// The draft's letters, each with the way that it folds. The advice says the same in words.
-view Tiles() {
-  live folds = game.trial.strip.folds[game.dragon.strip.folds.size..].list()
-
+// A word's letters, each with the way that it folds. The advice says the same in words. There's a
+// fold for each letter that fits, so the next is the offending one.
+pub view Tiles(word: Str, folds: [Fold]) {
   <ol class="tiles" aria-hidden="true">
-    for i, letter in game.draft.bytes key i {
-      fold = @folds.get(i)
+    for i, letter in word.bytes key i {
+      fold = folds.get(i)
       turns_left = turn_for(letter) == :left
       <li
         class={if turns_left { "vowel" } else { "consonant" }}
         class.on-pearl={fold is some(it) and not it.is_scale and game.pearls.has(it.at)}
         class.on-scale={fold?.is_scale == true}
-        class.offending={i == @folds.size}
-        class.unreached={i > @folds.size}
+        class.offending={i == folds.size}
+        class.unreached={i > folds.size}
       >
         <b>{capital(letter)}</b>
         <Icon name={if turns_left { icons.corner_up_left } else { icons.corner_up_right }}/>

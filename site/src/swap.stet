@@ -2,6 +2,7 @@
 import widgets/dialog
 import ./advice { why_not_swapped }
 import ./dragon { SwapRefusal }
+import ./entry { Tiles }
 import ./game
 
 pub view SwapBox(index: Size, chosen: Str, on.close) {
@@ -35,6 +36,10 @@ pub view SwapBox(index: Size, chosen: Str, on.close) {
         value={@draft}
         on.input={type_in(value)}
       />
+      if @refusal is some(:collides(mismatch)) {
+        start = game.dragon.start_of(index)
+        <Tiles word={@draft} folds={game.dragon.strip.folds[start..start + mismatch.at]}/>
+      }
       <p id="swap-reason" role="status">
         if @refusal is some(refusal) { {why_not_swapped(chosen, @draft, refusal)} }
       </p>

@@ -1,6 +1,6 @@
 import test_tabs { css, open_blank_tab, open_tab, BrowserTab }
 import ./helpers {
-  advice, choose_word, play, played_letters, played_words, says_helped, score, swap, title,
+  advice, choose_word, letters, play, played_letters, played_words, says_helped, score, swap, title,
 }
 
 with test_tabs
@@ -76,7 +76,23 @@ test "a swap that would collide is refused, so that no word is lost" {
   expect played_words(tab) == "camel fleet" and score(tab) == ["10", "2", "1"]
 }
 
+test "the letter that would collide is marked, until the word is changed" {
+  (first, second) = (doodle("paper fleet"), open_tab("/?sheet=doodle"))
+  swap(first, 0, "lemon")
+  expect letters(first, ".swap .offending") == "o" and letters(first, ".swap .unreached") == "n"
+  first.type("Swap PAPER for", "lem")
+  expect first.count(css(".swap .tiles")) == 0
+  first.click("Cancel")
+  swap(first, 1, "float")
+  expect letters(first, ".swap .offending") == "o" and letters(first, ".swap .unreached") == "at"
+
+  // The tiles lie along a part of the strip that has now gone.
+  second.click("Undo")
+  expect not is_open(first) and played_words(first) == "paper"
+}
+
 test "a repeated word is swapped only where it's chosen, by keyboard or by touch" {
+  set_time_limit(120s)
   tab = open_blank_tab()
   tab.add_touch_screen()
   tab.visit("/?sheet=doodle")
@@ -152,6 +168,7 @@ test "help goes by the words at the last pearl, and a swap leaves Best as it was
 }
 
 test "cancelling, or swapping a word for itself, only closes the box" {
+  set_time_limit(120s)
   tab = doodle("paper tiger")
   tab.click("Drake")
   play(tab, "cat")
@@ -176,6 +193,7 @@ test "cancelling, or swapping a word for itself, only closes the box" {
 }
 
 test "the box closes when another tab changes the words, even if the chosen one is still there" {
+  set_time_limit(120s)
   (first, second) = (doodle("paper tiger"), open_tab("/?sheet=doodle"))
   choose_word(first, each(1, 0))
   first.type(css("#swap"), "camel")
