@@ -101,7 +101,7 @@ pub fn swap(index: Size, word: Str) -> SwapRefusal? {
   if word == @dragon.words[index] { return none }
   var swapped = copy @round
   refusal = swapped.swap(index, word)
-  if refusal is none { saves.save(:move(swapped)) }
+  if refusal is none { saves.save(:swap(swapped)) }
   refusal
 }
 

@@ -53,12 +53,15 @@ pub fn open(chosen: Sheet) {
   if chosen != @sheet { router.push("?sheet={chosen.key()}") }
 }
 
-pub type Change = move(Round) | best_back | help(given: List<Text>)
+pub type Change = move(Round) | swap(Round) | best_back | help(given: List<Text>)
 
 pub fn save(change: Change) {
+  shown_words = @progress.words
   @stored = read_over(@stored)
   match change {
     :move(round) => write(round)
+    // If another tab has just changed the words, this would change more than the chosen one.
+    :swap(round) => if @progress.words == shown_words { write(round) } else { return }
     // This is looked up afresh, since another tab may have just bettered it.
     :best_back => write(@progress.best(@sheet.puzzle())?.round else return)
     :help(given) => @unsaved.give(@sheet, given)

@@ -223,3 +223,25 @@ test "the box stays open while another tab takes help, or plays another sheet" {
   first.press("enter")
   expect played_words(first) == "lemon" and played_words(second) == "cat"
 }
+
+fn store_doodle(tab: BrowserTab, words: Str, is_heard: Bool) -> Text {
+  text = `{"sheets":{"doodle":{"words":` + words + `}},"last_played":"doodle"}`
+  tab.store(:local, "paper-dragon", text, is_heard: is_heard)
+  text
+}
+
+test "a swap doesn't bring back a word that another tab took off, unheard" {
+  tab = doodle("paper tiger")
+  choose_word(tab, 0)
+  tab.type("Swap PAPER for", "lemon")
+  theirs = store_doodle(tab, `["paper"]`, is_heard: false)
+  tab.press("enter")
+  expect not is_open(tab) and played_words(tab) == "paper" and saved(tab) == theirs
+}
+
+test "the box closes when a shorter word takes the place of one whose swap collided" {
+  tab = doodle("paper fleet")
+  swap(tab, 0, "lemon")
+  _ = store_doodle(tab, `["a"]`, is_heard: true)
+  expect not is_open(tab) and played_words(tab) == "a"
+}
