@@ -1,7 +1,7 @@
 // What the page keeps when a save fails, or the saved text is damaged.
 import random
 import test_tabs { css, open_tab, wait, BrowserTab }
-import ./helpers { open_with, play, played_letters, says_helped, start_over, title }
+import ./helpers { open_with, play, played_letters, says_helped, start_over, swap, title }
 import ./model { Game, Player }
 
 with test_tabs
@@ -158,7 +158,7 @@ test "a tab that's open when the text is damaged saves the games that it knew, w
   }
 }
 
-type Move = play | solution | best_back | turn_the_page | fill_or_free | reload
+type Move = play | swap | solution | best_back | turn_the_page | fill_or_free | reload
 
 const moves: List<Move> = [
   :play, :play, :play, :play, :play, :play, :solution, :best_back, :turn_the_page, :turn_the_page,
@@ -170,13 +170,14 @@ test "three tabs keep the model's games, whichever of their saves fail" {
   var rng = random.new(each(1, 2, 3))
   tabs = List.filled_by(3, _ => open_tab("/?sheet=hatchling-1"))
   var players = List.filled(3, Player {}), stored = Map<Int, Game>()
-  var is_full = false, late_saves = 0
+  var is_full = false, late_saves = 0, swaps = 0
   for step in 0..60 {
     who = rng.below(3)
     tab = tabs[who]
     edit player = players[who]
     (before, was_behind) = (player.sees(player.number, stored), player.has_unsaved())
-    move = moves[rng.below(moves.size)]
+    can_swap = before.swap_for_first() is not none
+    move = if can_swap and rng.below(4) == 0 { Move.swap } else { moves[rng.below(moves.size)] }
     match move {
       :play => {
         // BANANA runs off along a diagonal, so it never collides or solves a puzzle.
@@ -189,6 +190,12 @@ test "three tabs keep the model's games, whichever of their saves fail" {
           play(tab, word)
           player.lay(before.words + [word], stored, step)
         }
+      }
+      :swap => {
+        word = before.swap_for_first() else continue
+        swap(tab, 0, word)
+        player.lay([word] + before.words[1..], stored, step)
+        swaps += 1
       }
       :solution => {
         tab.click("Solution")
@@ -216,7 +223,7 @@ test "three tabs keep the model's games, whichever of their saves fail" {
       }
     }
 
-    if move is :play | :solution | :best_back {
+    if move is :play | :swap | :solution | :best_back {
       if not is_full and was_behind { late_saves += 1 }
 
       // Full storage still takes a text that's no longer than the last.
@@ -232,5 +239,5 @@ test "three tabs keep the model's games, whichever of their saves fail" {
     }
   }
 
-  expect late_saves > 0
+  expect late_saves > 0 and swaps > 0
 }

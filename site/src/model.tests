@@ -33,6 +33,18 @@ pub fn Game.next_words(self) -> List<Text> {
   ways.map(it => it.0[@words.size])
 }
 
+// A word that folds like the first, which shares no corner here. A solved dragon has none.
+pub fn Game.swap_for_first(self) -> Text? {
+  if @is_solved() { return none }
+  match try @words.first() {
+    "dreamer" => "bleaker"
+    "bleaker" => "dreamer"
+    "banana" => "potato"
+    "potato" => "banana"
+    else => none
+  }
+}
+
 pub fn Game.best_note(self) -> Text {
   best = @best else return ""
   help = if best.is_helped { ", helped" } else { "" }
