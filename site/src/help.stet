@@ -61,6 +61,10 @@ view Tips() {
     <li>
       "Sketch a path with any letters, such as ABBAB, to see real words that fold the same way."
     </li>
+    <li>
+      "Choose a word under an unsolved dragon to swap it for one that folds the same way, as LEMON "
+      "does for PAPER. The path stays as it is, so letters that meet at a scale must still match."
+    </li>
     <li>"The list has {all_words().size.with_commas()} words. Enter or a space plays one."</li>
   </ul>
 }

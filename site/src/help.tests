@@ -13,9 +13,10 @@ test "the examples show what their captions say" {
   expect tab.count(css("figure")) == 0
 }
 
-test "the rules explain Best and help" {
+test "the rules explain swapping, Best and help" {
   tab = open_tab("/")
   tab.click("How to play")
+  expect tab.has_text(css(".help"), "to swap it for one that folds the same way")
   expect tab.has_text(css(".help"), "Fewer words is better, then unhelped, then more scales.")
   expect tab.has_text(css(".help"), "A result is helped if it holds a word that was given")
 }
