@@ -1,6 +1,9 @@
 // A dragon is a strip that's made of whole words from the list.
 import ./lexicon { is_listed }
-import ./strip { Mismatch, Strip, same_letters_same_path, starts_by_folding_like, would_collide }
+import ./strip {
+  Mismatch, Strip, is_first_mismatch, same_letters_same_path, same_turns_same_path,
+  starts_by_folding_like, would_collide,
+}
 
 // A collision holds the position of the offending letter in its word.
 pub type Refusal = collides(at: Size) | unlisted
@@ -75,16 +78,55 @@ pub fn Dragon.add(edit self, word: Str) -> Refusal? {
 pub type SwapRefusal = unlisted | other_shape | collides(Mismatch)
 
 // The position in the strip of a word's first letter.
-pub fn Dragon.start_of(self, index: Size) -> Size { @words[..index].sum(word => word.size) }
+pub fn Dragon.start_of(self, index: Size) -> Size {
+  require index < @words.size
+  claim result == spelling(@words[..index]).size
+
+  @words[..index].sum(word => word.size)
+}
+
+pub spec fn fold_alike(a: Str, b: Str) -> Bool {
+  a.size == b.size and (every i in 0..a.size { "aeiou".bytes.has(a[i]) == "aeiou".bytes.has(b[i]) })
+}
 
 // Puts a word in the place of one that folds the same way, or else changes nothing.
 pub fn Dragon.swap(edit self, index: Size, word: Str) -> SwapRefusal? {
   require index < @words.size
 
+  spec was = old @words
+  spec wanted = was[..index] + [word] + was[index + 1..]
+  spec is_alike = is_listed(word) and fold_alike(word, was[index])
+  claim if result is none { @words == wanted } else { identical(self, old self) }
+  claim match result {
+    some(:unlisted) => not is_listed(word)
+    some(:other_shape) => is_listed(word) and not is_alike
+    some(:collides(it)) =>
+      is_alike and is_first_mismatch(@strip, spelling(was[..index]).size, word, it)
+    none => is_alike
+  }
+
+  // No part of the dragon moves, and it neither gains nor loses a scale.
+  claim @strip.corners() == old @strip.corners() and @strip.ahead() == old @strip.ahead()
+  claim @strip.scales() == old @strip.scales()
+
+  // A word of the same shape is never refused where any dragon could have it.
+  claim every other: Dragon {
+    if is_alike and other.words == wanted { result is none }
+  }
+
   if not is_listed(word) { return :unlisted }
   chosen = @words[index]
   if word.size != chosen.size or not starts_by_folding_like(word, chosen) { return :other_shape }
-  if @strip.respell(@start_of(index), word) is some(mismatch) { return :collides(mismatch) }
+  start = @start_of(index)
+  proof a_word_lies_at_its_start(self, index)
+  if @strip.respell(start, word) is some(mismatch) {
+    prove every other: Dragon { other.words != wanted } by {
+      if other.words == wanted { a_swap_keeps_the_path(old self, other, index) }
+    }
+
+    return :collides(mismatch)
+  }
+
   @words[index] = word
   none
 }
@@ -140,4 +182,39 @@ proof fn the_next_letter_fits(whole: Dragon, part: Dragon, word: Str, tried: Str
   prove start == spelling(part.words).size and start + word.size <= whole.strip.folds.size
   same_letters_same_path(tried, whole.strip, start + at)
   prove whole.strip.folds[start + at].letter == word[at]
+}
+
+proof fn a_word_lies_at_its_start(dragon: Dragon, index: Size) {
+  spec (before, word, after) =
+    (spelling(dragon.words[..index]), dragon.words[index], spelling(dragon.words[index + 1..]))
+  spec folds = dragon.strip.folds
+
+  require index < dragon.words.size
+
+  claim folds.map(fold => fold.letter) == before + word.bytes + after
+  claim folds.size == before.size + word.size + after.size
+  claim every i in 0..before.size { folds[i].letter == before[i] }
+  claim every i in 0..word.size { folds[before.size + i].letter == word[i] }
+  claim every i in 0..after.size { folds[before.size + word.size + i].letter == after[i] }
+
+  prove dragon.words == dragon.words[..index] + [word] + dragon.words[index + 1..]
+}
+
+proof fn a_swap_keeps_the_path(a: Dragon, b: Dragon, index: Size) {
+  spec start = spelling(a.words[..index]).size
+  spec word = b.words[index]
+
+  require index < a.words.size and a.words.size == b.words.size and fold_alike(word, a.words[index])
+  require a.words[..index] == b.words[..index] and a.words[index + 1..] == b.words[index + 1..]
+
+  claim a.strip.folds.size == b.strip.folds.size
+  claim every i in 0..a.strip.folds.size {
+    is_new = start <= i < start + word.size
+    b.strip.folds[i].at == a.strip.folds[i].at
+      and b.strip.folds[i].letter == if is_new { word[i - start] } else { a.strip.folds[i].letter }
+  }
+
+  a_word_lies_at_its_start(a, index)
+  a_word_lies_at_its_start(b, index)
+  same_turns_same_path(a.strip, b.strip, a.strip.folds.size)
 }

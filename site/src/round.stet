@@ -1,5 +1,5 @@
 // A round is the play on one sheet: a dragon, and the puzzle that it's chasing, if there is one.
-import ./dragon { Dragon, SwapRefusal, goes_on_with, same_words_same_path, spelling }
+import ./dragon { Dragon, SwapRefusal, fold_alike, goes_on_with, same_words_same_path, spelling }
 import ./puzzle { Puzzle }
 import ./strip { same_letters_same_path }
 
@@ -71,7 +71,55 @@ pub fn Round.play(edit self, word: Str) -> Bool {
 pub fn Round.swap(edit self, index: Size, word: Str) -> SwapRefusal? {
   require index < @dragon.words.size and not @is_solved()
 
-  @dragon.swap(index, word)
+  spec was = old @dragon.words
+  spec wanted = was[..index] + [word] + was[index + 1..]
+  claim if result is none { @dragon.words == wanted } else { identical(self, old self) }
+  claim every other: Dragon {
+    if fold_alike(word, was[index]) and other.words == wanted { result is none }
+  }
+
+  // It gathers no pearl and loses none. So it solves nothing, and can't set a best result.
+  claim @puzzle == old @puzzle and not @is_solved()
+  claim if @puzzle is some(it) {
+    it.pearls_left(@dragon.strip) == it.pearls_left(old @dragon.strip)
+  }
+
+  refusal = @dragon.swap(index, word)
+  proof same_corners_same_pearls(@puzzle, old @dragon, @dragon)
+  prove every earlier: Dragon {
+    if grew_from(@dragon, earlier) { not has_every_pearl(@puzzle, earlier) }
+  } by {
+    if grew_from(@dragon, earlier) { pearls_stay_gathered(@puzzle, earlier, @dragon) }
+  }
+
+  refusal
+}
+
+proof fn same_corners_same_pearls(puzzle: Puzzle?, a: Dragon, b: Dragon) {
+  require a.strip.corners() == b.strip.corners()
+  claim has_every_pearl(puzzle, a) == has_every_pearl(puzzle, b)
+  claim if puzzle is some(it) { it.pearls_left(a.strip) == it.pearls_left(b.strip) }
+
+  prove a.strip.folds.size == b.strip.folds.size
+  prove every i in 0..a.strip.folds.size { a.strip.folds[i].at == b.strip.folds[i].at }
+
+  if puzzle is some(it) {
+    filter_same(
+      it.pearls,
+      pearl => every fold in a.strip.folds { fold.at != pearl },
+      pearl => every fold in b.strip.folds { fold.at != pearl },
+    )
+  }
+}
+
+proof fn pearls_stay_gathered(puzzle: Puzzle?, earlier: Dragon, later: Dragon) {
+  require grew_from(later, earlier)
+  claim if has_every_pearl(puzzle, earlier) { has_every_pearl(puzzle, later) }
+
+  rest = later.words[earlier.words.size..]
+  prove later.words == earlier.words + rest
+  prove spelling(later.words) == spelling(earlier.words) + spelling(rest)
+  same_letters_same_path(earlier.strip, later.strip, earlier.strip.folds.size)
 }
 
 // The round as it was after its first `count` words.

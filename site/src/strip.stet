@@ -224,16 +224,69 @@ pub fn Strip.spell(edit self, letters: [u8]) -> Size? {
 // The letter at this position in a word would share a corner with a different one, `held`.
 pub data Mismatch { at: Size, held: u8 }
 
+// Whether `letters[at]` would meet `held`, if the letters were written from `start` on. It can meet
+// one of those before it, or any that they don't replace.
+pub spec fn would_meet(strip: Strip, start: Int, letters: [u8], at: Int, held: u8) -> Bool {
+  any j in 0..strip.folds.size {
+    strip.folds[j].at == strip.folds[start + at].at
+      and (if start <= j < start + letters.size {
+        j < start + at and letters[j - start] == held
+      } else {
+        strip.folds[j].letter == held
+      })
+  }
+}
+
+pub spec fn is_first_mismatch(strip: Strip, start: Int, letters: [u8], it: Mismatch) -> Bool {
+  it.at < letters.size
+    and it.held != letters[it.at]
+    and would_meet(strip, start, letters, it.at, it.held)
+    and (every at in 0..it.at {
+      every held: u8 {
+        held == letters[at] or not would_meet(strip, start, letters, at, held)
+      }
+    })
+}
+
 // Writes other letters along the same path, from `start` on, or else returns the first that would
 // collide. That can be with a letter further along the strip, which was there first.
 pub fn Strip.respell(edit self, start: Size, letters: [u8]) -> Mismatch? {
   require start + letters.size <= @folds.size
   require every i in 0..letters.size { turn_for(letters[i]) == turn_for(@folds[start + i].letter) }
 
+  claim if result is some(it) {
+    identical(self, old self) and is_first_mismatch(self, start, letters, it)
+  }
+
+  claim @folds.size == old @folds.size
+  claim every i in 0..@folds.size {
+    is_new = result is none and start <= i < start + letters.size
+    was = (old @folds)[i]
+    @folds[i] == Fold { ..was, letter: if is_new { letters[i - start] } else { was.letter } }
+  }
+
   end = start + letters.size
   var folds = @folds
-  for i, letter in letters { folds[start + i].letter = letter }
+  for i, letter in letters {
+    invariant folds.size == @folds.size
+    invariant every j in 0..folds.size {
+      is_new = start <= j < start + i
+      folds[j]
+        == Fold { ..@folds[j], letter: if is_new { letters[j - start] } else { @folds[j].letter } }
+    }
+
+    folds[start + i].letter = letter
+  }
+
   for i in start..end {
+    invariant every done in start..i {
+      every j in 0..folds.size {
+        if (j < done or j >= end) and folds[j].at == folds[done].at {
+          folds[j].letter == folds[done].letter
+        }
+      }
+    }
+
     for j, other in folds {
       is_written = j < i or j >= end
       if is_written and other.at == folds[i].at and other.letter != folds[i].letter {
@@ -255,4 +308,15 @@ pub proof fn same_letters_same_path(a: Strip, b: Strip, size: Int) {
   }
 
   if size > 0 { same_letters_same_path(a, b, size - 1) }
+}
+
+// So do two whose letters only turn the same way.
+pub proof fn same_turns_same_path(a: Strip, b: Strip, size: Int) {
+  require 0 <= size <= a.folds.size and size <= b.folds.size
+  require every i in 0..size { turn_for(a.folds[i].letter) == turn_for(b.folds[i].letter) }
+  claim every i in 0..size {
+    a.folds[i].at == b.folds[i].at and a.folds[i].leaving == b.folds[i].leaving
+  }
+
+  if size > 0 { same_turns_same_path(a, b, size - 1) }
 }
