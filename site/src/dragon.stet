@@ -196,10 +196,9 @@ proof fn a_word_lies_at_its_start(dragon: Dragon, index: Size) {
   claim every i in 0..before.size { folds[i].letter == before[i] }
   claim every i in 0..word.size { folds[before.size + i].letter == word[i] }
   claim every i in 0..after.size { folds[before.size + word.size + i].letter == after[i] }
-
-  prove dragon.words == dragon.words[..index] + [word] + dragon.words[index + 1..]
 }
 
+// Two dragons that differ only in one word, which folds alike, lie along the same path.
 proof fn a_swap_keeps_the_path(a: Dragon, b: Dragon, index: Size) {
   spec start = spelling(a.words[..index]).size
   spec word = b.words[index]

@@ -86,6 +86,8 @@ pub fn Round.swap(edit self, index: Size, word: Str) -> SwapRefusal? {
 
   refusal = @dragon.swap(index, word)
   proof same_corners_same_pearls(@puzzle, old @dragon, @dragon)
+
+  // The whole dragon still lacks a pearl, so every earlier part of it does.
   prove every earlier: Dragon {
     if grew_from(@dragon, earlier) { not has_every_pearl(@puzzle, earlier) }
   } by {
@@ -99,9 +101,6 @@ proof fn same_corners_same_pearls(puzzle: Puzzle?, a: Dragon, b: Dragon) {
   require a.strip.corners() == b.strip.corners()
   claim has_every_pearl(puzzle, a) == has_every_pearl(puzzle, b)
   claim if puzzle is some(it) { it.pearls_left(a.strip) == it.pearls_left(b.strip) }
-
-  prove a.strip.folds.size == b.strip.folds.size
-  prove every i in 0..a.strip.folds.size { a.strip.folds[i].at == b.strip.folds[i].at }
 
   if puzzle is some(it) {
     filter_same(
@@ -118,7 +117,6 @@ proof fn pearls_stay_gathered(puzzle: Puzzle?, earlier: Dragon, later: Dragon) {
 
   rest = later.words[earlier.words.size..]
   prove later.words == earlier.words + rest
-  prove spelling(later.words) == spelling(earlier.words) + spelling(rest)
   same_letters_same_path(earlier.strip, later.strip, earlier.strip.folds.size)
 }
 
