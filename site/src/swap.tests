@@ -65,6 +65,15 @@ test "a refused word stays in the box with its reason, and changes nothing" {
   expect played_words(tab) == "cafes tiger"
 }
 
+test "the box keeps its caret at a capital or an accent, and drops other characters" {
+  tab = doodle("paper")
+  choose_word(tab, 0)
+  for key in ["c", "s", "left", "A", "f", "É"] { tab.press(key) }
+  expect tab.value("Swap PAPER for") == "cafes"
+  for key in ["3", "space"] { tab.press(key) }
+  expect tab.value("Swap PAPER for") == "cafes" and played_words(tab) == "paper"
+}
+
 test "a swap that would collide is refused, so that no word is lost" {
   tab = doodle("paper fleet")
   before = saved(tab)
