@@ -6,20 +6,11 @@ import sys
 from datetime import date, timedelta
 
 sys.dont_write_bytecode = True
-from hint_time import open_site
+from chromium import open_site
 
 LIMIT_SECONDS = 1
 EACH_GROUP = 250
 PAGE_SIZE = 8
-
-HELPERS = """
-  const frame = () => new Promise(done => requestAnimationFrame(() => setTimeout(done)));
-  const all = selector => [...document.querySelectorAll(selector)];
-  const texts = selector => all(selector).map(it => it.textContent);
-  const button = name => all("button").find(it => (it.ariaLabel ?? it.textContent) == name);
-  while (!button("Album")) await frame();
-  await frame();
-"""
 
 READ_ROUTE = """
   button("Solution").click();
@@ -37,10 +28,6 @@ OPEN_ALBUM = """
     dragons: all(".album polyline").length,
   };
 """
-
-
-def run(tab, body):
-    return tab.run(f"(async () => {{ {HELPERS} {body} }})()")
 
 
 def solved(words):
@@ -63,7 +50,7 @@ def main():
             for i, key in enumerate(keys):
                 if i < PAGE_SIZE:
                     tab.visit(f"{site}/?sheet={key}")
-                    route = run(tab, READ_ROUTE)
+                    route = tab.run_in_game(READ_ROUTE)
                 games[key] = solved(route)
 
         saved = json.dumps({"sheets": games})
@@ -74,7 +61,7 @@ def main():
         answers = []
         for _ in range(3):
             tab.visit(f"{site}/")
-            answers.append(run(tab, OPEN_ALBUM))
+            answers.append(tab.run_in_game(OPEN_ALBUM))
         answer = min(answers, key=lambda it: it["seconds"])
         print(f"The album opened in {answer['seconds']:.2f} s, with {len(games)} solved puzzles.")
         assert answer["counts"] == [f"{EACH_GROUP} solved, 0 under par"] * 4, answer

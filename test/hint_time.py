@@ -1,18 +1,14 @@
 #!/usr/bin/env python3
 """Times Hint on the built site in Chromium. A page test can't, since its clock is simulated."""
-import contextlib
-import functools
-import http.server
 import json
 import math
 import os
 import random
-import shutil
-import subprocess
 import sys
-import tempfile
-import threading
 from collections import ChainMap
+
+sys.dont_write_bytecode = True
+from chromium import open_site
 
 LIMIT_SECONDS = 2
 
@@ -32,64 +28,6 @@ TAKE_HINT = """(async () => {
     words: [...document.querySelectorAll(".played li")].map(it => it.textContent),
   };
 })()"""
-
-
-class Tab:
-    """A tab that's driven by Chromium's DevTools protocol, over a pipe."""
-
-    def __init__(self, chromium):
-        self.chromium, self.unread, self.session = chromium, b"", {}
-        target = self.call("Target.createTarget", url="about:blank")
-        self.session = self.call("Target.attachToTarget", **target, flatten=True)
-        self.call("Page.enable")
-
-    def wait_for(self, is_wanted):
-        while True:
-            while b"\0" not in self.unread:
-                self.unread += self.chromium.stdout.read(65536) or sys.exit("Chromium has quit.")
-            text, self.unread = self.unread.split(b"\0", 1)
-            if is_wanted(message := json.loads(text)):
-                return message
-
-    def call(self, method, **params):
-        message = {"id": 1, "method": method, "params": params, **self.session}
-        self.chromium.stdin.write(json.dumps(message).encode() + b"\0")
-        return self.wait_for(lambda it: "id" in it)["result"]
-
-    def visit(self, address):
-        self.call("Page.navigate", url=address)
-        self.wait_for(lambda it: it.get("method") == "Page.loadEventFired")
-
-    def run(self, code):
-        options = {"awaitPromise": True, "returnByValue": True}
-        answer = self.call("Runtime.evaluate", expression=code, **options)
-        assert "exceptionDetails" not in answer, answer
-        return answer["result"].get("value")
-
-
-class QuietFiles(http.server.SimpleHTTPRequestHandler):
-    def log_message(self, *_):
-        pass
-
-
-@contextlib.contextmanager
-def open_site(folder):
-    program = os.environ.get("CHROME_PATH") or shutil.which("chromium") or "google-chrome"
-    files = functools.partial(QuietFiles, directory=folder)
-    server = http.server.ThreadingHTTPServer(("127.0.0.1", 0), files)
-    threading.Thread(target=server.serve_forever, daemon=True).start()
-
-    # Chromium listens on descriptor 3 and answers on 4. It can't sandbox itself when it's root.
-    command = ["sh", "-c", 'exec "$@" 3<&0 4>&1 >/dev/null 2>&1', "sh", program, "--headless"]
-    command += ["--remote-debugging-pipe"] + (["--no-sandbox"] if os.getuid() == 0 else [])
-    with tempfile.TemporaryDirectory(ignore_cleanup_errors=True) as profile:
-        command.append(f"--user-data-dir={profile}")
-        pipes = {"stdin": subprocess.PIPE, "stdout": subprocess.PIPE, "bufsize": 0}
-        with subprocess.Popen(command, **pipes) as chromium:
-            try:
-                yield Tab(chromium), f"http://127.0.0.1:{server.server_port}"
-            finally:
-                chromium.terminate()
 
 
 def take_hint(tab, site, sheet, words):
