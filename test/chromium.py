@@ -46,6 +46,10 @@ class Tab:
         self.call("Page.navigate", url=address)
         self.wait_for(lambda it: it.get("method") == "Page.loadEventFired")
 
+    def press(self, key, text=""):
+        self.call("Input.dispatchKeyEvent", type="keyDown", key=key, text=text)
+        self.call("Input.dispatchKeyEvent", type="keyUp", key=key)
+
     def run(self, code):
         options = {"awaitPromise": True, "returnByValue": True}
         answer = self.call("Runtime.evaluate", expression=code, **options)

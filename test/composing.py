@@ -1,0 +1,81 @@
+#!/usr/bin/env python3
+"""Types through an input method, on the built site in Chromium. A page test has none."""
+import os
+import sys
+
+sys.dont_write_bytecode = True
+from chromium import open_site
+
+
+class Player:
+    """Starts on a sheet, with nothing saved."""
+
+    def __init__(self, tab, site, sheet="doodle"):
+        self.tab, self.address = tab, f"{site}/?sheet={sheet}"
+        tab.visit(f"{site}/icon.svg")
+        tab.run("localStorage.clear()")
+        self.reload()
+
+    def reload(self):
+        self.tab.visit(self.address)
+        self.tab.run_in_game("")
+
+    def compose(self, *stages):
+        for text in stages:
+            caret = {"selectionStart": len(text), "selectionEnd": len(text)}
+            self.tab.call("Input.imeSetComposition", text=text, **caret)
+
+    def insert(self, text):
+        """Commits this in place of what's being composed, or else puts it in as a paste does."""
+        self.tab.call("Input.insertText", text=text)
+
+    def texts(self, selector):
+        return self.tab.run_in_game(f"return texts({selector!r})")
+
+    def sees(self):
+        """The played words, and what's in the field, which a solved puzzle hasn't got."""
+        field = self.tab.run_in_game("return all('#word')[0]?.value")
+        return " ".join(self.texts(".played li")), field
+
+
+def expect(found, wanted):
+    assert found == wanted, f"Expected {wanted}, but found {found}."
+
+
+def a_phrase_is_played_once(tab, site):
+    player = Player(tab, site)
+    player.compose("paper")
+    expect(player.texts("#board .letter.draft"), list("paper"))
+    player.compose("paper tiger")
+    expect(player.sees(), ("", "paper tiger"))
+    player.insert("paper tiger")
+    expect(player.sees(), ("paper", "tiger"))
+    player.reload()
+    expect(player.sees(), ("paper", ""))
+
+
+def a_phrase_can_earn_a_best(tab, site):
+    player = Player(tab, site, "hatchling-1")
+    player.compose("bleaker", "bleaker find", "bleaker find abide")
+    player.insert("bleaker find abide")
+    expect(player.sees(), ("bleaker find", "abide"))
+    tab.press("Enter", text="\r")
+    expect(player.texts(".sheet-title small"), ["Best: 3 words, 0 scales"])
+
+
+def a_guess_that_is_withdrawn_plays_nothing(tab, site):
+    player = Player(tab, site)
+    player.compose("man", "man go")
+    player.insert("mango")
+    expect(player.sees(), ("", "mango"))
+
+
+def main():
+    with open_site(os.environ["SITE"]) as (tab, site):
+        a_phrase_is_played_once(tab, site)
+        a_phrase_can_earn_a_best(tab, site)
+        a_guess_that_is_withdrawn_plays_nothing(tab, site)
+
+
+if __name__ == "__main__":
+    main()
