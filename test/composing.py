@@ -1,6 +1,7 @@
 #!/usr/bin/env python3
 """Types through an input method, on the built site in Chromium. A page test has none."""
 import os
+import random
 import sys
 
 sys.dont_write_bytecode = True
@@ -28,6 +29,10 @@ class Player:
     def insert(self, text):
         """Commits this in place of what's being composed, or else puts it in as a paste does."""
         self.tab.call("Input.insertText", text=text)
+
+    def click(self, name):
+        """This leaves the focus in the field, as a tap on some phones does."""
+        self.tab.run_in_game(f"button({name!r}).click()")
 
     def texts(self, selector):
         return self.tab.run_in_game(f"return texts({selector!r})")
@@ -70,11 +75,63 @@ def a_guess_that_is_withdrawn_plays_nothing(tab, site):
     expect(player.sees(), ("", "mango"))
 
 
+PIECES = ["paper", "Tiger", "car", "pet", "flame", "purée", "zz", "a", "-", "日本"]
+
+
+def phrase(rng):
+    spaces = [" ", " ", " ", "", "\u3000"]
+    return "".join(rng.choice(PIECES) + rng.choice(spaces) for _ in range(rng.randint(1, 3)))
+
+
+def sessions():
+    """Each has a draft, the part of it that's selected, what's composed, and what's committed."""
+    yield "", [0, 0], ["paper"], "paper"
+    yield "", [0, 0], ["carpet"], "car pet"
+    yield "dragon", [3, 3], [" "], " "
+    yield "car", [3, 3], [" pet "], ""
+    rng = random.Random(1)
+    for _ in range(12):
+        draft = rng.choice(["", "", "car", "paper"])
+        selection = sorted(rng.choice([0, 2, len(draft), len(draft)]) for _ in range(2))
+        guesses = [phrase(rng) for _ in range(rng.randint(1, 3))]
+        yield draft, selection, guesses, rng.choice([guesses[-1], phrase(rng)])
+
+
+def composing_does_what_pasting_does(tab, site, draft, selection, guesses, text):
+    def begin(stages):
+        player = Player(tab, site)
+        player.insert(draft)
+        tab.run_in_game(f"all('#word')[0].setSelectionRange(...{selection})")
+        player.compose(*stages)
+        expect(tab.run("localStorage.getItem('paper-dragon')"), None)
+        return player
+
+    def outcome(player):
+        return player.sees(), player.texts("#advice, #board .letter")
+
+    print(f"{draft!r} at {selection}: composing {guesses}, and committing {text!r}")
+    player = begin([])
+    player.insert(text)
+    pasted = outcome(player)
+    player.click("Fold")
+    folded = outcome(player)
+
+    player = begin(guesses)
+    player.insert(text)
+    expect(outcome(player), pasted)
+
+    player = begin(guesses + [text])
+    player.click("Fold")
+    expect(outcome(player), folded)
+
+
 def main():
     with open_site(os.environ["SITE"]) as (tab, site):
         a_phrase_is_played_once(tab, site)
         a_phrase_can_earn_a_best(tab, site)
         a_guess_that_is_withdrawn_plays_nothing(tab, site)
+        for session in sessions():
+            composing_does_what_pasting_does(tab, site, *session)
 
 
 if __name__ == "__main__":
