@@ -75,6 +75,18 @@ def a_guess_that_is_withdrawn_plays_nothing(tab, site):
     expect(player.sees(), ("", "mango"))
 
 
+def an_input_event_after_the_end_plays_nothing_more(tab, site):
+    """Chromium sends none, so these events are made by hand."""
+    player = Player(tab, site)
+    player.compose("paper tiger")
+    tab.run_in_game("""
+      const field = all("#word")[0], bubbles = true;
+      field.dispatchEvent(new CompositionEvent("compositionend", {bubbles}));
+      field.dispatchEvent(new InputEvent("input", {bubbles, inputType: "insertCompositionText"}));
+    """)
+    expect(player.sees(), ("paper", "tiger"))
+
+
 PIECES = ["paper", "Tiger", "car", "pet", "flame", "purée", "zz", "a", "-", "日本"]
 
 
@@ -130,6 +142,7 @@ def main():
         a_phrase_is_played_once(tab, site)
         a_phrase_can_earn_a_best(tab, site)
         a_guess_that_is_withdrawn_plays_nothing(tab, site)
+        an_input_event_after_the_end_plays_nothing_more(tab, site)
         for session in sessions():
             composing_does_what_pasting_does(tab, site, *session)
 

@@ -26,7 +26,13 @@ pub live shown_route: Dragon? = if @shows_route { @puzzle?.route } else { none }
 // The draft has only the letters a to z.
 pub var draft = ""
 
-// How many times it's been refused since it was last changed.
+// While an input method is composing, the field's text is its own, and may yet be rewritten.
+data Composition { text: Text, draft_before: Text }
+
+var composition: Composition? = none
+pub live field_text: Text = @composition?.text else @draft
+
+// How many times the draft has been refused since it was last changed.
 pub var refusals = 0
 pub live was_refused = @refusals > 0
 
@@ -49,22 +55,34 @@ task hide_route {
 // A space plays the word before it, so a whole phrase can be typed or pasted. The first word
 // that's refused stays in the field. Whatever follows that, or the last pearl, is dropped.
 pub fn type_in(text: Str) {
+  if @composition.take() is some(ended) { set_draft(ended.draft_before) }
   parts = in_plain_type(text).split(' ').list()
 
   // A phone may send no key for its space bar, and then a space inside the draft arrives here.
   if parts.size == 2 and parts.join("") == @draft {
-    enter()
+    play_draft()
     return
   }
 
   for i, part in parts {
     if i > 0 {
-      enter()
+      play_draft()
       if @was_refused or @is_solved { return }
     }
 
     set_draft(part)
   }
+}
+
+// Its letters fold on the board, but nothing is played until it's committed.
+pub fn compose(text: Str) {
+  @composition = Composition { text, draft_before: @composition?.draft_before else @draft }
+  set_draft(text)
+}
+
+// Fold may have read the text already.
+pub fn commit(text: Str) {
+  if @composition is not none { type_in(text) }
 }
 
 fn set_draft(text: Str) {
@@ -86,6 +104,11 @@ fn in_plain_type(text: Str) -> Text {
 fn letters_of(text: Str) -> Text { text.bytes.filter(it => it is 'a'..='z').utf8_lossy() }
 
 pub fn enter() {
+  commit(@field_text)
+  play_draft()
+}
+
+fn play_draft() {
   if @draft.is_empty() { return }
   var longer = copy @round
   if longer.play(@draft) {
