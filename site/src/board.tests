@@ -90,3 +90,28 @@ test "on a phone, the labels by the head can be read, however it faces or far it
   wait(1s)
   expect 12.5 <= tab.bounding_box(css("#board text.vowel")).height <= 16.0
 }
+
+// A pearl's box takes in its glow. A button that's disabled counts too, though it doesn't show.
+fn is_clear_of_buttons(tab: BrowserTab, parts: Str) -> Bool {
+  buttons = tab.bounding_boxes(css("button"))
+  tab.bounding_boxes(css(parts)).all(part => buttons.all(button => not button.overlaps(part)))
+}
+
+test "on a phone, no button covers a pearl, the head or its labels, and the board still zooms" {
+  set_time_limit(120s)
+  tab = open_tab("/")
+  tab.resize(each(320, 360, 390), 800)
+  for number in [3, 54, 198, 199, 275] {
+    tab.visit("/?sheet=elder-{number}")
+    expect tab.count(css("#board .pearl")) == 12
+    expect is_clear_of_buttons(tab, "#board :is(.pearl, .head, .fork text)")
+  }
+
+  head = tab.bounding_box(css("#board .head"))
+  tab.click("Zoom in")
+  wait(1s)
+  expect tab.bounding_box(css("#board .head")).width > 1.9 * head.width
+  tab.click("Zoom out")
+  wait(1s)
+  expect tab.bounding_box(css("#board .head")) == head
+}
