@@ -1,4 +1,5 @@
-import test_tabs { BrowserTab, css, open_tab, wait }
+import random
+import test_tabs { BrowserTab, css, open_blank_tab, open_tab, wait }
 import ./helpers { letters, play }
 
 with test_tabs
@@ -114,4 +115,23 @@ test "on a phone, no button covers a pearl, the head or its labels, and the boar
   tab.click("Zoom out")
   wait(1s)
   expect tab.bounding_box(css("#board .head")) == head
+}
+
+// Nothing is drawn outside the drawing's box, so this holds whatever the sheet and the dragon are.
+test "in a window of any size, no button is over any of the drawing" {
+  set_time_limit(120s)
+  tab = open_blank_tab()
+  if each(false, true) { tab.add_touch_screen() }
+  tab.visit("/")
+  var rng = random.new(1)
+  phones = List.filled_by(15, _ => (320 + rng.below(300), 300 + rng.below(700)))
+  larger = List.filled_by(15, _ => (620 + rng.below(1300), 300 + rng.below(1100)))
+  for (width, height) in phones + larger + [(320, 300), (832, 800), (833, 800), (1160, 800)] {
+    tab.resize(width, height)
+    expect is_clear_of_buttons(tab, "#board [role=img]")
+
+    // The buttons take no more than a strip along one side.
+    (board, drawing) = (tab.bounding_box(css("#board")), tab.bounding_box(css("#board [role=img]")))
+    expect drawing.width >= min(board.width, board.height) - 60.0
+  }
 }
