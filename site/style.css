@@ -75,8 +75,26 @@ h1 {
   color-scheme: dark;
 }
 
-/* Until the board is zoomed, only the button that zooms in shows, so that less of it is covered. */
-.night :has(> button) { flex-direction: row-reverse }
+/* The drawing is square, so the zoom buttons get a strip of their own where the board is longer. */
+#board {
+  display: grid;
+  grid-template: minmax(0, 1fr) / minmax(0, 1fr);
+}
+
+#board .zoomable-frame { container-type: size }
+
+#board .zoomable-buttons {
+  position: static;
+  flex-direction: row-reverse;
+  margin: 0.25rem 0.5rem 0.5rem 0.25rem;
+}
+
+@container (orientation: landscape) {
+  #board { grid-auto-flow: column }
+  #board .zoomable-buttons { flex-direction: column-reverse }
+}
+
+/* Until the board is zoomed, only the button that zooms in shows. */
 .night button:is(:disabled, [aria-disabled="true"]) { opacity: 0 }
 
 .desk {
@@ -111,7 +129,7 @@ h1 {
     gap: 0.6rem;
   }
 
-  .table > .night { height: clamp(14rem, 100dvh - 10rem, min(100vw - 1.5rem, 34rem)) }
+  .table > .night { height: clamp(14rem, 100dvh - 10rem, min(100vw - 1.5rem, 34rem) + 2.75rem) }
   .desk { display: contents }
   .sheet-title, .score { order: -1 }
 }
