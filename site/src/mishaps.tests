@@ -158,6 +158,53 @@ test "a tab that's open when the text is damaged saves the games that it knew, w
   }
 }
 
+// Returns the damaged text, with Doodle open.
+fn damage_two_games(tab: BrowserTab, was: Str, now: Str) -> Text {
+  play(tab, "bleaker find abide")
+  tab.click("Doodle")
+  play(tab, "paper tiger lemon")
+  damaged = tab.stored(:local, "paper-dragon")?.replace(was, now) else panic("expected a save")
+  tab.store(:local, "paper-dragon", damaged, is_heard: false)
+  tab.reload()
+  damaged
+}
+
+test "damage that's still JSON is reported and set aside, and costs no intact game" {
+  set_time_limit(120s)
+  (was, now, left) = each(
+    ("tiger", "tigxr", "paper"),
+    ("sheets", "sheetz", "papertigerlemon"),
+    (`"doodle":{"words"`, `"doodle":{"wordz"`, ""),
+  )
+  tab = open_tab("/")
+  damaged = damage_two_games(tab, was, now)
+  expect played_letters(tab) == left and tab.is_visible(notice)
+  play(tab, "cat")
+  expect tab.stored(:local, "paper-dragon.unread") == damaged
+  tab.reload()
+  expect played_letters(tab) == "{left}cat" and not tab.is_visible(notice)
+  tab.visit("/?sheet=hatchling-1")
+  expect title(tab) == "Hatchling 1 Best: 3 words, 0 scales"
+  expect played_letters(tab) == "bleakerfindabide"
+}
+
+test "a count below one is no Best" {
+  set_time_limit(120s)
+  tab = open_with(`{"sheets":{"hatchling-1":{"words":[],"fewest_words":` + each("-3", "0") + "}}}")
+  expect title(tab) == "Hatchling 1" and tab.is_visible(notice)
+  tab.click("Album")
+  expect tab.has_text(css(".album"), "Your album is empty.")
+  tab.click("Close")
+  play(tab, "bleaker find abide")
+  expect tab.is_visible("This is your best")
+}
+
+test "a count of one or more is a Best, and isn't damage" {
+  (count, best) = each(("1", "1 word"), ("2", "2 words"))
+  tab = open_with(`{"sheets":{"hatchling-1":{"words":[],"fewest_words":` + count + "}}}")
+  expect title(tab) == "Hatchling 1 Best: {best}" and not tab.is_visible(notice)
+}
+
 type Move = play | swap | solution | best_back | turn_the_page | fill_or_free | reload
 
 const moves: List<Move> = [
