@@ -4,6 +4,9 @@ import ./notebook { Notebook }
 import ./progress { Progress }
 import ./sheet { Sheet }
 
+// This is none if the text is damaged.
+pub fn read_whole(text: Str) -> Notebook? { json.try_decode<Notebook>(text) }
+
 // The text may not be JSON at all, so this tries each pair of braces that follows a sheet's key. It
 // pays no heed to strings, since no word holds a brace, and a stray quote would hide all the rest.
 pub fn salvage(text: Str) -> Notebook {

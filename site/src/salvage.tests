@@ -1,5 +1,7 @@
 import json
 import ./best { Solve }
+import ./puzzle { Puzzle }
+import ./round { Round }
 
 const games: List<(Text, Progress)> = [
   ("elder-2", Progress { words: ["paper", "tiger"], fewest_words: 11 }),
@@ -90,4 +92,40 @@ test "an entry of the wrong shape is left out whole, however the text is spaced"
 test "a field from a later version, or a damaged last_played, costs no game" {
   found = salvage(`{"last_played":7,"sheets":{"doodle":{"pen":{"ink":1},"words":["cat"]}}}`)
   expect found.sheets.keys() == ["doodle"] and found.progress(:doodle).words == ["cat"]
+}
+
+const winning_words: List<Text> = ["bleaker", "find", "abide"]
+
+const solved = Progress {
+  words: winning_words,
+  fewest_words: 3,
+  best_solve: Solve { words: winning_words, is_helped: false, at_ms: 7 },
+}
+
+// The dragon and the Best that a player would find on the sheet.
+fn as_opened(game: Progress, puzzle: Puzzle?) -> (List<Text>, Text?) {
+  (Round(puzzle, game.words).dragon.words, game.best(puzzle)?.in_words())
+}
+
+test "a slip anywhere in the text is noticed if it costs anything, and costs no other game" {
+  set_time_limit(120s)
+  played = games[..3] + [("hatchling-1", solved)]
+  text = text_of(played.map(entry))
+  puzzles = played.map(game => Sheet.from_key(game.0)?.puzzle())
+
+  // None of these makes another word, count or sheet, which nothing could notice.
+  slip = each("q", "-", " ", "\"", "}")
+  for at in 0..text.size {
+    damaged = text[..at] + slip + text[at + 1..]
+    whole = read_whole(damaged)
+    found = whole else salvage(damaged)
+    for i, (key, game) in played {
+      if whole is none and not damaged.contains(entry(played[i])) { continue }
+      kept = found.sheets.get(key) else Progress {}
+      expect as_opened(kept, puzzles[i]) == as_opened(game, puzzles[i])
+    }
+
+    // Once that's saved, there's no more notice.
+    expect read_whole(json.encode(found)) == found
+  }
 }

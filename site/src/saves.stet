@@ -1,5 +1,4 @@
 // Which sheet is open, and what's been saved for each.
-import json
 import locale
 import router
 import storage
@@ -8,7 +7,7 @@ import time
 import widgets/toasts
 import ./notebook { Notebook, Unsaved }
 import ./round { Round }
-import ./salvage { salvage }
+import ./salvage { read_whole, salvage }
 import ./sheet { Sheet }
 
 const key = "paper-dragon"
@@ -82,7 +81,7 @@ fn write(round: Round) {
 // Damaged text takes away none of the games that this tab has already read.
 fn read_over(known: Stored) -> Stored {
   text = Storage.get(:local, key) else return Stored { ..known, notebook: Notebook {} }
-  match json.try_decode<Notebook>(text) {
+  match read_whole(text) {
     some(whole) => Stored { ..known, notebook: whole }
     none => Stored { notebook: known.notebook.under(salvage(text)), last_damaged_text: text }
   }
