@@ -188,6 +188,37 @@ test "damage that's still JSON is reported and set aside, and costs no intact ga
   expect played_letters(tab) == "bleakerfindabide"
 }
 
+test "damage to several sheets, or to a Best's dragon, goes in one copy before any is saved over" {
+  set_time_limit(120s)
+  tab = open_tab("/")
+  damaged = damage_two_games(tab, `er","`, `xr","`)
+  expect played_letters(tab) == "" and tab.is_visible(notice)
+
+  // The mended text is shorter, so there would be room for it alone.
+  tab.set_storage_full(true)
+  play(tab, "a")
+  expect says_unsaved(tab) and tab.stored(:local, "paper-dragon") == damaged
+  tab.set_storage_full(false)
+  play(tab, "cat")
+  tab.visit("/?sheet=hatchling-1")
+  expect title(tab) == "Hatchling 1 Best: 3 words" and not tab.is_visible(notice)
+  play(tab, "cat")
+  expect tab.stored(:local, "paper-dragon.unread") == damaged
+}
+
+test "a tab that's open when a dragon is cut short keeps all of it" {
+  set_time_limit(120s)
+  tab = open_tab("/?sheet=doodle")
+  play(tab, "paper tiger lemon")
+  damaged = tab.stored(:local, "paper-dragon")?.replace(each("tiger", "words"), "zzz")
+  tab.store(:local, "paper-dragon", damaged, is_heard: each(true, false))
+  tab.click("Drake")
+  play(tab, "cat")
+  expect tab.is_visible(notice) and tab.stored(:local, "paper-dragon.unread") == damaged
+  tab.visit("/?sheet=doodle")
+  expect played_letters(tab) == "papertigerlemon"
+}
+
 test "a count below one is no Best" {
   set_time_limit(120s)
   tab = open_with(`{"sheets":{"hatchling-1":{"words":[],"fewest_words":` + each("-3", "0") + "}}}")

@@ -4,6 +4,7 @@ import ./dragon { Dragon }
 import ./model { Game, Player }
 import ./puzzle { Puzzle }
 import ./round { Round }
+import ./salvage { read_whole }
 
 test "the first unsolved puzzle skips those that were ever solved, in that level alone" {
   solved = Round(Puzzle(Dragon.from_words(["a"]), []), ["a"])
@@ -43,7 +44,7 @@ test "three tabs' notebooks agree with the model, whichever of their saves fail"
     }
 
     if rng.below(4) == 0 {
-      stored = json.decode<Notebook>(json.encode(tab.over(stored)))
+      stored = read_whole(json.encode(tab.over(stored))) else panic("a save was taken for damage")
       tab = Unsaved {}
       player.save(edit games)
     }

@@ -1,26 +1,75 @@
-// Reads what it can of a notebook whose text is damaged.
+// Tells whether a notebook's text is damaged, and reads what it can of one that is.
 import json
+import ./best { Solve }
+import ./dragon { Dragon }
 import ./notebook { Notebook }
 import ./progress { Progress }
+import ./round { Round }
 import ./sheet { Sheet }
 
-// This is none if the text is damaged.
-pub fn read_whole(text: Str) -> Notebook? { json.try_decode<Notebook>(text) }
+// This is none if the text is damaged. Growing every dragon at each move would be slow, so the
+// games in `known`, which the tab has already read, are taken to be sound.
+pub fn read_whole(text: Str, known: Notebook = Notebook {}) -> Notebook? {
+  whole = json.decode_strict<Notebook>(text) catch _ { return none }
+  are_sound = whole.sheets.all((key, game) => known.sheets.get(key) == game or is_sound(key, game))
+  if are_sound and text.contains(`"sheets"`) { whole } else { none }
+}
 
+fn is_sound(key: Str, game: Progress) -> Bool {
+  sheet_saved_under(key) is some(sheet) and mended(game, sheet) == game
+}
+
+fn sheet_saved_under(key: Str) -> Sheet? {
+  sheet = try Sheet.from_key(key)
+  if sheet.key() == key { sheet } else { none }
+}
+
+// The game without whatever no version of the page could have saved.
+fn mended(game: Progress, sheet: Sheet) -> Progress {
+  words = playable(game.words, sheet)
+  if game.fewest_words is some(count) and count >= 1 {
+    best_solve = game.best_solve.map(it => Solve { ..it, words: playable(it.words, sheet) })
+    Progress { ..game, words, best_solve }
+  } else {
+    Progress { ..game, words, fewest_words: none, best_solve: none }
+  }
+}
+
+// Words after the last pearl aren't damage. Setting a puzzle is slow, so that's asked last.
+fn playable(words: [Text], sheet: Sheet) -> List<Text> {
+  grown = Dragon.from_words(words).words
+  if grown == words or Round(sheet.puzzle(), words).is_solved() { words } else { grown }
+}
+
+// Puts what's left of damaged text over the games that the tab has already read.
+//
 // The text may not be JSON at all, so this tries each pair of braces that follows a sheet's key. It
 // pays no heed to strings, since no word holds a brace, and a stray quote would hide all the rest.
-pub fn salvage(text: Str) -> Notebook {
+pub fn salvage(text: Str, known: Notebook = Notebook {}) -> Notebook {
   var found = Notebook { last_played: last_played(text) else "" }, open_braces = List<Size>()
   for at, byte in text.bytes {
     if byte == '{' { open_braces.push(at) }
     if byte != '}' { continue }
     start = open_braces.pop() else continue
     key = name_at_end(text[..start]) else continue
-    if Sheet.from_key(key) is none { continue }
-    found.sheets[key] = json.try_decode<Progress>(text[start..=at]) else continue
+    sheet = sheet_saved_under(key) else continue
+
+    // Damage can give another game this key. One that solves the puzzle is the sheet's own.
+    if found.sheets.get(key)?.best(sheet.puzzle())?.round is not none { continue }
+    found.sheets[key] = read_game(text[start..=at], sheet, known.progress(sheet)) else continue
   }
 
-  found
+  known.under(found)
+}
+
+fn read_game(text: Str, sheet: Sheet, known: Progress) -> Progress? {
+  saved = try json.try_decode<Progress>(text)
+  game = mended(saved, sheet)
+  is_intact = (json.decode_strict<Progress>(text) == game) catch _ { false }
+
+  // Damage that cuts a dragon short mustn't pass for another tab's Undo.
+  if is_intact or not known.words.starts_with(game.words) { return game }
+  game.under(known, sheet)
 }
 
 // The name of the member whose value would come next.

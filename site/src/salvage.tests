@@ -5,7 +5,7 @@ import ./round { Round }
 
 const games: List<(Text, Progress)> = [
   ("elder-2", Progress { words: ["paper", "tiger"], fewest_words: 11 }),
-  ("doodle", Progress { words: ["doodle", "sheets", "words"] }),
+  ("doodle", Progress { words: ["doodle", "sheets", "a", "words"] }),
   ("daily-2027-03-01", Progress { fewest_words: 5 }),
   (
     "hatchling-1",
@@ -109,7 +109,8 @@ fn as_opened(game: Progress, puzzle: Puzzle?) -> (List<Text>, Text?) {
 
 test "a slip anywhere in the text is noticed if it costs anything, and costs no other game" {
   set_time_limit(120s)
-  played = games[..3] + [("hatchling-1", solved)]
+  begun = Progress { words: ["paper", "tiger"], fewest_words: 9 }
+  played = games[1..3] + [("elder-2", begun), ("hatchling-1", solved)]
   text = text_of(played.map(entry))
   puzzles = played.map(game => Sheet.from_key(game.0)?.puzzle())
 
@@ -128,4 +129,26 @@ test "a slip anywhere in the text is noticed if it costs anything, and costs no 
     // Once that's saved, there's no more notice.
     expect read_whole(json.encode(found)) == found
   }
+}
+
+test "a null, a lost member or a stray key is damage" {
+  text = each(
+    `{"last_played":"doodle"}`,
+    `{"sheets":null}`,
+    text_of([`"doodle":{"words":null}`]),
+    text_of([entry(("drake-01", solved))]),
+    text_of([entry(("hatchling-1", Progress { ..solved, fewest_words: none }))]),
+  )
+  expect read_whole(text) is none
+}
+
+test "words after the last pearl aren't damage, even if they couldn't be played" {
+  game = Progress { words: winning_words + [each("banana", "zzz")], fewest_words: 3 }
+  expect read_whole(text_of([entry(("hatchling-1", game))])) is not none
+}
+
+test "a solved game outlasts another that damage has given its key" {
+  (own, stray) = (entry(("hatchling-1", solved)), entry(("hatchling-1", games[0].1)))
+  text = text_of(each([own, stray], [stray, own]))
+  expect read_whole(text) is none and salvage(text).sheets.get("hatchling-1") == solved
 }

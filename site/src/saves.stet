@@ -12,15 +12,15 @@ import ./sheet { Sheet }
 
 const key = "paper-dragon"
 
-// Once a save has failed, a slot stops hearing other tabs, and won't change what they've saved. So
-// this one only writes. It sets damaged text aside first, and tells the player if it can't save.
-live slot = storage.slot(key, Notebook {})
-live other_tabs = storage.watch(key, on.outside_change: @stored = read_over(@stored))
-
 data Stored { notebook: Notebook = Notebook {}, last_damaged_text: Text? = none }
 
 var stored = read_over(Stored {})
 var unsaved = Unsaved {}
+
+// Once a save has failed, a slot stops hearing other tabs, and won't change what they've saved. So
+// this one only writes. It sets damaged text aside first, and tells the player if it can't save.
+live slot = storage.slot(key, Notebook {}, from_text: read_whole(_, known: @stored.notebook))
+live other_tabs = storage.watch(key, on.outside_change: @stored = read_over(@stored))
 
 pub live notebook = @unsaved.over(@stored.notebook)
 
@@ -81,9 +81,9 @@ fn write(round: Round) {
 // Damaged text takes away none of the games that this tab has already read.
 fn read_over(known: Stored) -> Stored {
   text = Storage.get(:local, key) else return Stored { ..known, notebook: Notebook {} }
-  match read_whole(text) {
+  match read_whole(text, known: known.notebook) {
     some(whole) => Stored { ..known, notebook: whole }
-    none => Stored { notebook: known.notebook.under(salvage(text)), last_damaged_text: text }
+    none => Stored { notebook: salvage(text, known: known.notebook), last_damaged_text: text }
   }
 }
 

@@ -191,13 +191,14 @@ test "a notebook from an earlier version opens with each sheet's words and best 
   expect title(tab) == "Daily 2027-01-08" and played_letters(tab) == "cat"
   tab.click("Doodle")
   expect played_letters(tab) == "vineyard"
+  expect not tab.is_visible("Some saved games couldn't be read.")
 }
 
 test "saved words that break the rules are left off" {
   tab = open_tab("/")
   tab.store(:local, "paper-dragon", `{"sheets":{"hatchling-1":{"words":["paper","flame","cat"]}}}`)
   tab.reload()
-  expect played_letters(tab) == "paper"
+  expect played_letters(tab) == "paper" and tab.is_visible("Some saved games couldn't be read.")
 }
 
 test "saved words after the last pearl are left off, so one Undo opens the puzzle again" {
@@ -206,6 +207,7 @@ test "saved words after the last pearl are left off, so one Undo opens the puzzl
   tab.store(:local, "paper-dragon", saved)
   tab.reload()
   expect score(tab) == ["4 of 4", "3 par 3", "0"]
+  expect not tab.is_visible("Some saved games couldn't be read.")
   tab.click("Undo")
   expect played_letters(tab) == "dreamerfind" and tab.is_visible("Your word")
 }
