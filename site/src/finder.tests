@@ -1,4 +1,4 @@
-import test_tabs { css, open_tab, role }
+import test_tabs { BrowserTab, css, open_tab, role }
 import ./helpers { letters, play, played_letters }
 
 with test_tabs
@@ -103,4 +103,25 @@ test "PAP is offered nine completions, and PAPER is one" {
   tab.type("Your word", "pap")
   offered = tab.texts(css("[aria-label='Starting with PAP'] [role=option]"))
   expect offered.size == 9 and offered.has("paper")
+}
+
+fn expect_whole_suggestions(tab: BrowserTab) {
+  expect not tab.overflows_horizontally(css("html, .desk, .finder, .finder :is(div, span)"))
+  expect tab.bounding_boxes(css("[role=option] svg")).all(path => path.width >= 24.0)
+
+  // One line of 12-pixel type is about 14 pixels tall.
+  expect tab.bounding_boxes(css("[role=option] span")).all(word => 14.0 <= word.height < 28.0)
+}
+
+test "long completions can be read whole, on a wide screen or a phone" {
+  set_time_limit(120s)
+  tab = open_tab("/?sheet=doodle")
+  tab.resize(each(1280, 390, 320), 800)
+  tab.type("Your word", "communic")
+  expect tab.texts(css("[aria-label='Starting with COMMUNIC'] [role=option]"))
+    == ["e", "ed", "es", "ing", "ion", "ions"].map(ending => "communicat{ending}")
+  expect_whole_suggestions(tab)
+  tab.type("Your word", "responsib")
+  expect tab.texts(role(:option)).has("responsibilities")
+  expect_whole_suggestions(tab)
 }
