@@ -1,5 +1,8 @@
+import random
 import test_tabs { BrowserTab, css, open_tab, role }
+import ./dragon { Dragon }
 import ./helpers { letters, play, played_letters }
+import ./lexicon { all_words }
 
 with test_tabs
 
@@ -106,7 +109,7 @@ test "PAP is offered nine completions, and PAPER is one" {
 }
 
 fn expect_whole_suggestions(tab: BrowserTab) {
-  expect not tab.overflows_horizontally(css("html, .desk, .finder, .finder :is(div, span)"))
+  expect not tab.overflows_horizontally(css("html, .finder, .finder :is(div, span)"))
   expect tab.bounding_boxes(css("[role=option] svg")).all(path => path.width >= 24.0)
 
   // One line of 12-pixel type is about 14 pixels tall.
@@ -124,4 +127,19 @@ test "long completions can be read whole, on a wide screen or a phone" {
   tab.type("Your word", "responsib")
   expect tab.texts(role(:option)).has("responsibilities")
   expect_whole_suggestions(tab)
+}
+
+test "words of every length are suggested whole, at any width" {
+  set_time_limit(120s)
+  tab = open_tab("/?sheet=doodle")
+  var rng = random.new(1)
+  for size in Set.of(all_words().map(word => word.size)) {
+    fitting = all_words().filter(word => word.size == size and Dragon().accepts(word))
+    tab.press_in("Your word", "ctrl+a")
+    tab.paste("Your word", fitting[rng.below(fitting.size)].first_bytes(max(size - 1, 1)))
+    for width in [320, 320 + rng.below(1000)] {
+      tab.resize(width, 800)
+      expect_whole_suggestions(tab)
+    }
+  }
 }
