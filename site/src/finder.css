@@ -4,23 +4,25 @@
 }
 
 .group {
-  display: grid;
-  grid-template-columns: repeat(3, minmax(0, 1fr));
+  display: flex;
+  flex-wrap: wrap;
   gap: 0.25rem;
 }
 
 h3 {
-  grid-column: 1 / -1;
+  width: 100%;
   color: var(--muted-foreground);
   font: 600 0.75rem var(--font-sans);
   letter-spacing: 0.1em;
   text-transform: uppercase;
 }
 
+/* Three short words fill a row, and a longer one takes the room that it needs. */
 [role="option"] {
   display: flex;
   align-items: center;
   gap: 0.3rem;
+  min-width: calc((100% - 0.5rem) / 3);
   padding: 0.2rem 0.3rem;
   border: 1px solid transparent;
   border-radius: 0.4rem;
@@ -32,11 +34,6 @@ h3 {
 [role="option"]:hover, [aria-selected="true"] {
   border-color: var(--primary-text);
   background: var(--card);
-}
-
-span {
-  overflow: hidden;
-  text-overflow: ellipsis;
 }
 
 svg {
