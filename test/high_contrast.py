@@ -51,6 +51,27 @@ def the_highlight_can_be_read(tab, site):
         readable(tab, ".finder span")
 
 
+def check_controls(tab):
+    """Every control's words and every little path show, and the highlight is like no other."""
+    readable(tab, ":is(header, .desk) button:enabled, .finder span, .finder svg")
+    [highlight] = readable(tab, ".finder [aria-selected=true]")
+    for other in readable(tab, ".finder [aria-selected=false]"):
+        darker, lighter = sorted(it["background"] for it in [highlight, other])
+        assert lighter / darker >= 3, f"{highlight} doesn't stand out from {other}."
+
+
+def every_control_can_be_read_whatever_is_chosen(tab, site):
+    tab.visit(f"{site}/?sheet=hatchling-1")
+    tab.run_in_game("button('Solution').click()")
+    tab.press("ArrowDown")
+    check_controls(tab)
+    place = tab.run_in_game("return all('[role=option] span')[0].getBoundingClientRect().toJSON()")
+    tab.call("Input.dispatchMouseEvent", type="mouseMoved", x=place["x"], y=place["y"])
+    check_controls(tab)
+    tab.press("ArrowDown")
+    check_controls(tab)
+
+
 def main():
     with open_site(os.environ["SITE"]) as (tab, site):
         window = {"width": 1280, "height": 900, "deviceScaleFactor": 1, "mobile": False}
@@ -61,6 +82,7 @@ def main():
             features = [{"name": name, "value": value} for name, value in media.items()]
             tab.call("Emulation.setEmulatedMedia", features=features)
             the_highlight_can_be_read(tab, site)
+            every_control_can_be_read_whatever_is_chosen(tab, site)
 
 
 if __name__ == "__main__":
