@@ -50,3 +50,16 @@ polyline {
   stroke-linecap: round;
   stroke-linejoin: round;
 }
+
+@media (forced-colors: active) {
+  svg { fill: currentColor }
+  polyline { stroke: currentColor }
+
+  /* Left to itself, the browser would put a plate of the page's color behind the word. */
+  [role="option"][aria-selected="true"] {
+    forced-color-adjust: none;
+    border-color: Highlight;
+    background: Highlight;
+    color: HighlightText;
+  }
+}
