@@ -7,15 +7,33 @@ import ./progress { Progress }
 import ./round { Round }
 import ./sheet { Sheet }
 
+spec fn can_be_played(words: [Text], sheet: Sheet) -> Bool {
+  (any dragon: Dragon { dragon.words == words }) or Round(sheet.puzzle(), words).is_solved()
+}
+
+spec fn opens_whole(game: Progress, sheet: Sheet) -> Bool {
+  can_be_played(game.words, sheet)
+    and (if game.fewest_words is some(count) { count >= 1 })
+    and (if game.best_solve is some(it) {
+      game.fewest_words is not none and can_be_played(it.words, sheet)
+    })
+}
+
 // This is none if the text is damaged. Growing every dragon at each move would be slow, so the
 // games in `known`, which the tab has already read, are taken to be sound.
 pub fn read_whole(text: Str, known: Notebook = Notebook {}) -> Notebook? {
+  claim if result is some(notebook) {
+    every key, game in notebook.sheets { known.sheets.get(key) == game or is_sound(key, game) }
+  }
+
   whole = json.decode_strict<Notebook>(text) catch _ { return none }
   are_sound = whole.sheets.all((key, game) => known.sheets.get(key) == game or is_sound(key, game))
   if are_sound and text.contains(`"sheets"`) { whole } else { none }
 }
 
 fn is_sound(key: Str, game: Progress) -> Bool {
+  claim result == (Sheet.from_key(key) is some(its) and its.key() == key and opens_whole(game, its))
+
   sheet_saved_under(key) is some(sheet) and mended(game, sheet) == game
 }
 
@@ -37,6 +55,8 @@ fn mended(game: Progress, sheet: Sheet) -> Progress {
 
 // Words after the last pearl aren't damage. Setting a puzzle is slow, so that's asked last.
 fn playable(words: [Text], sheet: Sheet) -> List<Text> {
+  claim (result == words) == can_be_played(words, sheet)
+
   grown = Dragon.from_words(words).words
   if grown == words or Round(sheet.puzzle(), words).is_solved() { words } else { grown }
 }
