@@ -57,7 +57,7 @@ def main():
         tab.visit(f"{site}/icon.svg")
         tab.run(f"localStorage.setItem('paper-dragon', {json.dumps(saved)})")
 
-        # Other scripts run beside this one, so it takes the quickest of three fresh visits.
+        # The machine may be busy, so it takes the quickest of three fresh visits.
         answers = []
         for _ in range(3):
             tab.visit(f"{site}/")

@@ -1,5 +1,6 @@
 """Serves the built site, and opens it in Chromium, for the scripts beside this file."""
 import contextlib
+import fcntl
 import functools
 import http.server
 import json
@@ -76,7 +77,9 @@ def open_site(folder):
     # Chromium listens on descriptor 3 and answers on 4. It can't sandbox itself when it's root.
     command = ["sh", "-c", 'exec "$@" 3<&0 4>&1 >/dev/null 2>&1', "sh", program, "--headless"]
     command += ["--remote-debugging-pipe"] + (["--no-sandbox"] if os.getuid() == 0 else [])
-    with tempfile.TemporaryDirectory(ignore_cleanup_errors=True) as profile:
+    with open(__file__) as lock, tempfile.TemporaryDirectory(ignore_cleanup_errors=True) as profile:
+        # The scripts are started together. They take turns, so that none slows one that's timing.
+        fcntl.flock(lock, fcntl.LOCK_EX)
         command.append(f"--user-data-dir={profile}")
         pipes = {"stdin": subprocess.PIPE, "stdout": subprocess.PIPE, "bufsize": 0}
         with subprocess.Popen(command, **pipes) as chromium:
