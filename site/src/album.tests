@@ -1,5 +1,5 @@
 import test_tabs { BrowserTab, css, open_tab }
-import ./helpers { open_with, play, played_letters, start_over, title }
+import ./helpers { open_with, play, played_letters, start_over, store, title }
 
 with test_tabs
 
@@ -90,6 +90,6 @@ test "a long shelf has pages that fit a phone, and counts what's on all of them"
   expect titles(tab) == ["Elder 993"] and not tab.overflows_horizontally(css(".album"))
 
   // Another tab leaves it with fewer pages.
-  tab.store(:local, "paper-dragon", bare_counts(10))
+  store(tab, bare_counts(10))
   expect titles(tab) == ["Elder 9", "Elder 10"]
 }

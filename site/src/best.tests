@@ -1,5 +1,8 @@
 import test_tabs { open_tab }
-import ./helpers { letters, open_with, play, played_letters, says_helped, score, start_over, title }
+import ./helpers {
+  letters, open_with, play, played_letters, says_damaged, says_helped, score, start_over, store,
+  title,
+}
 
 with test_tabs
 
@@ -64,7 +67,7 @@ test "the Best that's brought back is the newest, though this tab hasn't heard o
   tab = open_tab("/")
   play(tab, "dreamer find abide")
   start_over(tab)
-  tab.store(:local, "paper-dragon", earlier, is_heard: false)
+  store(tab, earlier, is_heard: false)
   tab.click("Bring back best")
   expect played_letters(tab) == "bleakerbreakfast"
 }
@@ -75,7 +78,7 @@ const earlier = `{"sheets":{"hatchling-1":{"words":["bleaker","breakfast"],"fewe
 
 test "an earlier version's words are its Best if they solve the puzzle in that count" {
   tab = open_with(earlier)
-  expect not tab.is_visible("Some saved games couldn't be read.")
+  expect not says_damaged(tab)
   expect title(tab) == "Hatchling 1 Best: 2 words, 1 scale" and tab.is_visible("This is your best")
   tab.click("Undo")
   tab.reload()

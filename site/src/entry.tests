@@ -1,6 +1,6 @@
 import test_tabs { css, open_tab }
 import unicode
-import ./helpers { advice, letters, play, played_letters, score }
+import ./helpers { advice, letters, play, played_letters, played_words, score }
 
 with test_tabs
 
@@ -157,7 +157,7 @@ test "spaces play a phrase, up to its first refused word" {
 test "any kind of space parts the words of a pasted phrase" {
   tab = open_tab("/?sheet=doodle")
   tab.paste("Your word", "car\tpet\u{a0}a\u{2009}way\u{3000}")
-  expect tab.texts(css(".played li")) == ["car", "pet", "a", "way"]
+  expect played_words(tab) == "car pet a way"
 }
 
 test "a space plays the whole word after a slip in its middle is mended" {

@@ -1,6 +1,6 @@
 import random
 import test_tabs { css, open_tab }
-import ./helpers { letters, play, played_letters, score, title }
+import ./helpers { letters, play, played_letters, score, start_over, title }
 import ./lexicon { all_words }
 
 // So no word is too long to type, and a longer draft is never cut down to a word and played.
@@ -75,8 +75,7 @@ test "two tabs that take turns show the model's words, score and best result" wi
       }
       :go_on | :stray | :undo => if words.pop() is not none { tab.click("Undo") }
       :start_over => if not words.is_empty() {
-        tab.click("Start over")
-        tab.click("Unfold it")
+        start_over(tab)
         words.clear()
       }
       :reload => tab.reload()

@@ -4,9 +4,20 @@ import test_tabs { BrowserTab, css, open_tab }
 
 pub fn fingerprint(lines: [Text]) -> Text { codec.hex(sha256(lines.join("\n"))[..8]) }
 
+const key = "paper-dragon"
+
+pub fn saved_text(tab: BrowserTab) -> Text? { tab.stored(:local, key) }
+
+pub fn text_set_aside(tab: BrowserTab) -> Text? { tab.stored(:local, "{key}.unread") }
+
+// The page takes this for another tab's save.
+pub fn store(tab: BrowserTab, text: Str?, is_heard: Bool = true) {
+  tab.store(:local, key, text, is_heard: is_heard)
+}
+
 pub fn open_with(saved: Str) -> BrowserTab {
   tab = open_tab("/")
-  tab.store(:local, "paper-dragon", saved)
+  store(tab, saved)
   tab.reload()
   tab
 }
@@ -52,6 +63,14 @@ pub fn title(tab: BrowserTab) -> Text { tab.texts(css(".sheet-title h2")).join("
 pub fn says_helped(tab: BrowserTab) -> Bool {
   tab.is_visible("This result was helped by Hint or Solution.")
 }
+
+pub fn says_unsaved(tab: BrowserTab) -> Bool {
+  tab.has_text(css("body"), "Your changes couldn't be saved on this device.")
+}
+
+pub const damage_notice = "Some saved games couldn't be read."
+
+pub fn says_damaged(tab: BrowserTab) -> Bool { tab.is_visible(damage_notice) }
 
 // A disabled arrow is hidden, so the tab's own `is_enabled` can't be asked about it.
 pub fn is_enabled(tab: BrowserTab, arrow: Str) -> Bool {

@@ -1,14 +1,13 @@
 // What the page keeps when a save fails, or the saved text is damaged.
 import random
 import test_tabs { css, open_tab, wait, BrowserTab }
-import ./helpers { open_with, play, played_letters, says_helped, start_over, swap, title }
+import ./helpers {
+  damage_notice, open_with, play, played_letters, saved_text, says_damaged, says_helped,
+  says_unsaved, start_over, store, swap, text_set_aside, title,
+}
 import ./model { Game, Player }
 
 with test_tabs
-
-fn says_unsaved(tab: BrowserTab) -> Bool {
-  tab.has_text(css("body"), "Your changes couldn't be saved on this device.")
-}
 
 test "a tab whose save failed saves again, though another tab has saved since" {
   (first, second) = (open_tab("/?sheet=doodle"), open_tab("/?sheet=elder-2"))
@@ -92,32 +91,30 @@ test "help that's saved late takes neither words nor an unhelped Best from anoth
   expect says_helped(second)
 }
 
-const notice = "Some saved games couldn't be read."
-
 const one_damaged = `{"sheets":{"elder-2":{"words":["paper","tiger"],"fewest_words":11},`
   + `"doodle":{"words":7}},"last_played":"elder-2"}`
 
 test "a damaged entry costs only its own sheet, and the player is told" {
   tab = open_with(one_damaged)
   expect title(tab) == "Elder 2 Best: 11 words" and played_letters(tab) == "papertiger"
-  expect tab.is_visible(notice)
+  expect says_damaged(tab)
   tab.click("Doodle")
   expect played_letters(tab) == ""
   play(tab, "cat")
   tab.reload()
-  expect played_letters(tab) == "cat" and not tab.is_visible(notice)
-  expect tab.stored(:local, "paper-dragon.unread") == one_damaged
+  expect played_letters(tab) == "cat" and not says_damaged(tab)
+  expect text_set_aside(tab) == one_damaged
   tab.visit("/?sheet=elder-2")
   expect title(tab) == "Elder 2 Best: 11 words" and played_letters(tab) == "papertiger"
 }
 
 test "the player is told too when no game can be read, but not on a first visit" {
-  expect not open_tab("/").is_visible(notice)
+  expect not says_damaged(open_tab("/"))
   saved = each(`{"sheets":{"elder-2":{"wor`, "")
   tab = open_with(saved)
-  expect title(tab) == "Hatchling 1" and played_letters(tab) == "" and tab.is_visible(notice)
+  expect title(tab) == "Hatchling 1" and played_letters(tab) == "" and says_damaged(tab)
   play(tab, "cat")
-  expect tab.stored(:local, "paper-dragon.unread") == saved
+  expect text_set_aside(tab) == saved
 }
 
 test "damage is set aside by the first save that works, and costs no more for one that fails" {
@@ -125,12 +122,12 @@ test "damage is set aside by the first save that works, and costs no more for on
   tab.click("Doodle")
   tab.set_storage_full(true)
   play(tab, "paper")
-  expect says_unsaved(tab) and tab.stored(:local, "paper-dragon") == one_damaged
+  expect says_unsaved(tab) and saved_text(tab) == one_damaged
   tab.set_storage_full(false)
   play(tab, "tiger")
   tab.reload()
   expect played_letters(tab) == "papertiger"
-  expect tab.stored(:local, "paper-dragon.unread") == one_damaged
+  expect text_set_aside(tab) == one_damaged
   tab.visit("/?sheet=elder-2")
   expect title(tab) == "Elder 2 Best: 11 words" and played_letters(tab) == "papertiger"
 }
@@ -148,10 +145,10 @@ test "a tab that's open when the text is damaged saves the games that it knew, w
   }
 
   cut_off = one_damaged.first_bytes(one_damaged.size - 30)
-  tab.store(:local, "paper-dragon", cut_off, is_heard: each(true, false))
+  store(tab, cut_off, is_heard: each(true, false))
   play(tab, "cat")
-  expect tab.texts(css("body")).join("").split_text(notice).list().size == 2
-  expect tab.stored(:local, "paper-dragon.unread") == cut_off
+  expect tab.texts(css("body")).join("").split_text(damage_notice).list().size == 2
+  expect text_set_aside(tab) == cut_off
   for (key, letters) in [("drake-1", "cat"), ("doodle", "paper"), ("elder-2", "papertiger")] {
     tab.visit("/?sheet={key}")
     expect played_letters(tab) == letters
@@ -163,8 +160,8 @@ fn damage_two_games(tab: BrowserTab, was: Str, now: Str) -> Text {
   play(tab, "bleaker find abide")
   tab.click("Doodle")
   play(tab, "paper tiger lemon")
-  damaged = tab.stored(:local, "paper-dragon")?.replace(was, now) else panic("expected a save")
-  tab.store(:local, "paper-dragon", damaged, is_heard: false)
+  damaged = saved_text(tab)?.replace(was, now) else panic("expected a save")
+  store(tab, damaged, is_heard: false)
   tab.reload()
   damaged
 }
@@ -178,11 +175,11 @@ test "damage that's still JSON is reported and set aside, and costs no intact ga
   )
   tab = open_tab("/")
   damaged = damage_two_games(tab, was, now)
-  expect played_letters(tab) == left and tab.is_visible(notice)
+  expect played_letters(tab) == left and says_damaged(tab)
   play(tab, "cat")
-  expect tab.stored(:local, "paper-dragon.unread") == damaged
+  expect text_set_aside(tab) == damaged
   tab.reload()
-  expect played_letters(tab) == "{left}cat" and not tab.is_visible(notice)
+  expect played_letters(tab) == "{left}cat" and not says_damaged(tab)
   tab.visit("/?sheet=hatchling-1")
   expect title(tab) == "Hatchling 1 Best: 3 words, 0 scales"
   expect played_letters(tab) == "bleakerfindabide"
@@ -192,29 +189,29 @@ test "damage to several sheets, or to a Best's dragon, goes in one copy before a
   set_time_limit(120s)
   tab = open_tab("/")
   damaged = damage_two_games(tab, `er","`, `xr","`)
-  expect played_letters(tab) == "" and tab.is_visible(notice)
+  expect played_letters(tab) == "" and says_damaged(tab)
 
   // The mended text is shorter, so there would be room for it alone.
   tab.set_storage_full(true)
   play(tab, "a")
-  expect says_unsaved(tab) and tab.stored(:local, "paper-dragon") == damaged
+  expect says_unsaved(tab) and saved_text(tab) == damaged
   tab.set_storage_full(false)
   play(tab, "cat")
   tab.visit("/?sheet=hatchling-1")
-  expect title(tab) == "Hatchling 1 Best: 3 words" and not tab.is_visible(notice)
+  expect title(tab) == "Hatchling 1 Best: 3 words" and not says_damaged(tab)
   play(tab, "cat")
-  expect tab.stored(:local, "paper-dragon.unread") == damaged
+  expect text_set_aside(tab) == damaged
 }
 
 test "a tab that's open when a dragon is cut short keeps all of it" {
   set_time_limit(120s)
   tab = open_tab("/?sheet=doodle")
   play(tab, "paper tiger lemon")
-  damaged = tab.stored(:local, "paper-dragon")?.replace(each("tiger", "words"), "zzz")
-  tab.store(:local, "paper-dragon", damaged, is_heard: each(true, false))
+  damaged = saved_text(tab)?.replace(each("tiger", "words"), "zzz")
+  store(tab, damaged, is_heard: each(true, false))
   tab.click("Drake")
   play(tab, "cat")
-  expect tab.is_visible(notice) and tab.stored(:local, "paper-dragon.unread") == damaged
+  expect says_damaged(tab) and text_set_aside(tab) == damaged
   tab.visit("/?sheet=doodle")
   expect played_letters(tab) == "papertigerlemon"
 }
@@ -222,7 +219,7 @@ test "a tab that's open when a dragon is cut short keeps all of it" {
 test "a count below one is no Best" {
   set_time_limit(120s)
   tab = open_with(`{"sheets":{"hatchling-1":{"words":[],"fewest_words":` + each("-3", "0") + "}}}")
-  expect title(tab) == "Hatchling 1" and tab.is_visible(notice)
+  expect title(tab) == "Hatchling 1" and says_damaged(tab)
   tab.click("Album")
   expect tab.has_text(css(".album"), "Your album is empty.")
   tab.click("Close")
@@ -233,7 +230,7 @@ test "a count below one is no Best" {
 test "a count of one or more is a Best, and isn't damage" {
   (count, best) = each(("1", "1 word"), ("2", "2 words"))
   tab = open_with(`{"sheets":{"hatchling-1":{"words":[],"fewest_words":` + count + "}}}")
-  expect title(tab) == "Hatchling 1 Best: {best}" and not tab.is_visible(notice)
+  expect title(tab) == "Hatchling 1 Best: {best}" and not says_damaged(tab)
 }
 
 type Move = play | swap | solution | best_back | turn_the_page | fill_or_free | reload

@@ -1,6 +1,8 @@
 import test_tabs { css, open_blank_tab, open_tab, wait }
 import time
-import ./helpers { is_enabled, play, played_letters, score, title }
+import ./helpers {
+  is_enabled, open_with, play, played_letters, says_damaged, says_unsaved, score, store, title,
+}
 
 with test_tabs
 
@@ -170,7 +172,7 @@ test "a save keeps the other sheets and the best result that this tab hasn't yet
   play(tab, "dreamer find")
   saved = `{"sheets":{"hatchling-1":{"words":["dreamer","find"],"fewest_words":2},`
     + `"doodle":{"words":["cat"]}}}`
-  tab.store(:local, "paper-dragon", saved, is_heard: false)
+  store(tab, saved, is_heard: false)
   each(play(tab, "unite"), tab.click("Undo"))
   tab.reload()
   expect title(tab) == "Hatchling 1 Best: 2 words"
@@ -183,31 +185,25 @@ test "a notebook from an earlier version opens with each sheet's words and best 
   saved = `{"sheets":{"elder-2":{"words":["paper","tiger"],"fewest_words":11},`
     + `"daily-2027-01-08":{"words":["cat"],"fewest_words":null},`
     + `"doodle":{"words":["vineyard"]}},"last_played":"elder-2"}`
-  tab = open_tab("/")
-  tab.store(:local, "paper-dragon", saved)
-  tab.reload()
+  tab = open_with(saved)
   expect title(tab) == "Elder 2 Best: 11 words" and played_letters(tab) == "papertiger"
   tab.visit("/?sheet=daily-2027-01-08")
   expect title(tab) == "Daily 2027-01-08" and played_letters(tab) == "cat"
   tab.click("Doodle")
   expect played_letters(tab) == "vineyard"
-  expect not tab.is_visible("Some saved games couldn't be read.")
+  expect not says_damaged(tab)
 }
 
 test "saved words that break the rules are left off" {
-  tab = open_tab("/")
-  tab.store(:local, "paper-dragon", `{"sheets":{"hatchling-1":{"words":["paper","flame","cat"]}}}`)
-  tab.reload()
-  expect played_letters(tab) == "paper" and tab.is_visible("Some saved games couldn't be read.")
+  tab = open_with(`{"sheets":{"hatchling-1":{"words":["paper","flame","cat"]}}}`)
+  expect played_letters(tab) == "paper" and says_damaged(tab)
 }
 
 test "saved words after the last pearl are left off, so one Undo opens the puzzle again" {
-  tab = open_tab("/")
   saved = `{"sheets":{"hatchling-1":{"words":["dreamer","find","unite","banana"]}}}`
-  tab.store(:local, "paper-dragon", saved)
-  tab.reload()
+  tab = open_with(saved)
   expect score(tab) == ["4 of 4", "3 par 3", "0"]
-  expect not tab.is_visible("Some saved games couldn't be read.")
+  expect not says_damaged(tab)
   tab.click("Undo")
   expect played_letters(tab) == "dreamerfind" and tab.is_visible("Your word")
 }
@@ -223,7 +219,7 @@ test "the player is told of a failed save, and the next one makes it good" {
   tab = open_tab("/?sheet=doodle")
   tab.set_storage_full(true)
   play(tab, "paper")
-  expect tab.has_text(css("body"), "Your changes couldn't be saved on this device.")
+  expect says_unsaved(tab)
   tab.set_storage_full(false)
   play(tab, "tiger")
   tab.reload()

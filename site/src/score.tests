@@ -1,5 +1,5 @@
 import test_tabs { css, open_tab }
-import ./helpers { advice, play, played_letters, score, title }
+import ./helpers { advice, play, played_letters, played_words, score, start_over, title }
 
 with test_tabs
 
@@ -15,7 +15,7 @@ test "the figures count what's been played, and leave out the draft" {
   tab.type("Your word", "orange")
   expect score(tab) == ["1 of 7", "2 par 5", "1"]
   expect tab.count(css("#board .pearl")) == 7 and tab.count(css("#board .gathered")) == 1
-  expect tab.texts(css(".played li")) == ["paper", "fleet"]
+  expect played_words(tab) == "paper fleet"
 }
 
 test "gathering the last pearl ends the puzzle, and Undo opens it again" {
@@ -54,8 +54,7 @@ test "starting over asks first" {
   tab.click("Start over")
   tab.click("Cancel")
   expect played_letters(tab) == "papertiger"
-  tab.click("Start over")
-  tab.click("Unfold it")
+  start_over(tab)
   expect played_letters(tab) == ""
 }
 
@@ -63,8 +62,7 @@ test "starting over unfolds every word, and gives back every scale" {
   tab = open_tab("/?sheet=doodle")
   play(tab, "extreme banana paper fleet")
   expect score(tab) == ["23", "4", "2"]
-  tab.click("Start over")
-  tab.click("Unfold it")
+  start_over(tab)
   expect score(tab) == ["0", "0", "0"]
 }
 

@@ -1,6 +1,7 @@
 import test_tabs { css, open_blank_tab, open_tab, BrowserTab }
 import ./helpers {
-  advice, choose_word, letters, play, played_letters, played_words, says_helped, score, swap, title,
+  advice, choose_word, letters, play, played_letters, played_words, saved_text, says_helped, score,
+  store, swap, title,
 }
 
 with test_tabs
@@ -14,8 +15,6 @@ fn doodle(words: Str) -> BrowserTab {
 fn is_open(tab: BrowserTab) -> Bool { tab.count(css("dialog.swap")) == 1 }
 
 fn reason(tab: BrowserTab) -> Text { tab.texts(css("#swap-reason")).join("") }
-
-fn saved(tab: BrowserTab) -> Text? { tab.stored(:local, "paper-dragon") }
 
 // Where each played letter is drawn.
 fn path(tab: BrowserTab) -> List<Text?> {
@@ -44,7 +43,7 @@ test "a swap changes one word along the same path, and is saved, and leaves the 
 
 test "a refused word stays in the box with its reason, and changes nothing" {
   tab = doodle("paper tiger")
-  before = saved(tab)
+  before = saved_text(tab)
   choose_word(tab, 0)
   for (word, why) in [
     ("bobob", "BOBOB isn't in the word list."),
@@ -58,7 +57,7 @@ test "a refused word stays in the box with its reason, and changes nothing" {
   }
 
   tab.press("escape")
-  expect not is_open(tab) and played_words(tab) == "paper tiger" and saved(tab) == before
+  expect not is_open(tab) and played_words(tab) == "paper tiger" and saved_text(tab) == before
   tab.reload()
   expect played_words(tab) == "paper tiger"
   swap(tab, 0, "Cafés")
@@ -76,10 +75,10 @@ test "the box keeps its caret at a capital or an accent, and drops other charact
 
 test "a swap that would collide is refused, so that no word is lost" {
   tab = doodle("paper fleet")
-  before = saved(tab)
+  before = saved_text(tab)
   swap(tab, 0, "lemon")
   expect reason(tab) == "LEMON doesn't fit there. The O would land on a corner that holds E."
-  expect played_words(tab) == "paper fleet" and saved(tab) == before
+  expect played_words(tab) == "paper fleet" and saved_text(tab) == before
   tab.type("Swap PAPER for", "camel")
   tab.click("Swap")
   expect played_words(tab) == "camel fleet" and score(tab) == ["10", "2", "1"]
@@ -183,7 +182,7 @@ test "cancelling, or swapping a word for itself, only closes the box" {
   play(tab, "cat")
   tab.click("Doodle")
   tab.type("Your word", "moo")
-  before = saved(tab)
+  before = saved_text(tab)
   choose_word(tab, 0)
   tab.press("enter")
   expect is_open(tab) and reason(tab) == ""
@@ -195,7 +194,7 @@ test "cancelling, or swapping a word for itself, only closes the box" {
 
   tab.type("Swap PAPER for", word)
   tab.press_in(control, key)
-  expect not is_open(tab) and played_words(tab) == "paper tiger" and saved(tab) == before
+  expect not is_open(tab) and played_words(tab) == "paper tiger" and saved_text(tab) == before
   expect tab.value("Your word") == "moo"
   choose_word(tab, 1)
   expect tab.value("Swap TIGER for") == ""
@@ -235,7 +234,7 @@ test "the box stays open while another tab takes help, or plays another sheet" {
 
 fn store_doodle(tab: BrowserTab, words: Str, is_heard: Bool) -> Text {
   text = `{"sheets":{"doodle":{"words":` + words + `}},"last_played":"doodle"}`
-  tab.store(:local, "paper-dragon", text, is_heard: is_heard)
+  store(tab, text, is_heard: is_heard)
   text
 }
 
@@ -245,7 +244,7 @@ test "a swap doesn't bring back a word that another tab took off, unheard" {
   tab.type("Swap PAPER for", "lemon")
   theirs = store_doodle(tab, `["paper"]`, is_heard: false)
   tab.press("enter")
-  expect not is_open(tab) and played_words(tab) == "paper" and saved(tab) == theirs
+  expect not is_open(tab) and played_words(tab) == "paper" and saved_text(tab) == theirs
 }
 
 test "the box closes when a shorter word takes the place of one whose swap collided" {
