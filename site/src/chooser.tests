@@ -1,9 +1,85 @@
 import random
-import test_tabs { open_blank_tab, wait, BrowserTab }
+import test_tabs { BrowserTab, css, open_blank_tab, open_tab, wait }
 import time
 import ./helpers { is_enabled, play, played_letters, title }
 
 with test_tabs
+
+test "a best result outlasts Undo, and the level's tab moves on from it" {
+  tab = open_tab("/")
+  play(tab, "dreamer find unite")
+  tab.click("Undo")
+  tab.reload()
+  expect title(tab) == "Hatchling 1 Best: 3 words, 0 scales"
+  tab.click("Drake")
+  tab.click("Hatchling")
+  expect title(tab) == "Hatchling 2"
+}
+
+test "a solved puzzle leads to the next" {
+  tab = open_tab("/")
+  play(tab, "dreamer find unite")
+  tab.click("Next puzzle")
+  expect title(tab) == "Hatchling 2" and tab.is_focused("Your word")
+}
+
+test "Daily leads from another day's puzzle to today's, and Back returns" {
+  tab = open_blank_tab()
+  wait(24h)
+  tab.visit("/?sheet=daily-2027-03-01")
+  each(tab.click("Daily"), tab.press_in("Daily", "enter"), tab.press_in("Daily", "space"))
+  expect title(tab) == "Daily 2027-03-02"
+  tab.back()
+  expect title(tab) == "Daily 2027-03-01"
+}
+
+test "a click in the gap beside Daily chooses nothing" {
+  tab = open_tab("/?sheet=daily-2027-02-28")
+  (row, daily) = (tab.bounding_box(css("[role=tablist]")), tab.bounding_box("Daily"))
+  tab.point_at(css("[role=tablist]"), daily.x - row.x - 5.0, 10.0)
+  tab.pointer_down()
+  tab.pointer_up()
+  expect title(tab) == "Daily 2027-02-28"
+
+  // The tab's own edge is clear of its label.
+  tab.point_at("Daily", 1.0, 1.0)
+  tab.pointer_down()
+  tab.pointer_up()
+  expect title(tab) == "Daily 2027-03-01"
+}
+
+test "the arrow keys lead from another day's puzzle to today's too" {
+  tab = open_tab("/?sheet=daily-2027-02-28")
+  tab.press_in("Daily", "right")
+  expect title(tab) == "Doodle"
+  tab.press("left")
+  expect title(tab) == "Daily 2027-03-01"
+}
+
+test "Daily changes nothing when today's is open" {
+  tab = open_tab("/")
+  tab.click("Daily")
+  tab.type("Your word", "pap")
+  tab.click("Daily")
+  expect title(tab) == "Daily 2027-03-01" and tab.value("Your word") == "pap"
+  tab.back()
+  expect title(tab) == "Hatchling 1"
+}
+
+test "the dailies go back from any day, and forward as far as today" {
+  tab = open_tab("/")
+  tab.click("Daily")
+  tab.click("Previous sheet")
+  expect title(tab) == "Daily 2027-02-28"
+  tab.click("Next sheet")
+  expect title(tab) == "Daily 2027-03-01"
+  play(tab, "poodle amend feature plank outlaw")
+  expect tab.is_visible("Every pearl!") and not tab.is_visible("Next puzzle")
+  tab.visit("/?sheet=daily-2027-03-05")
+  expect not is_enabled(tab, "Next sheet")
+  tab.click("Previous sheet")
+  expect title(tab) == "Daily 2027-03-04" and not is_enabled(tab, "Next sheet")
+}
 
 type Move =
   | click_daily

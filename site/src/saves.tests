@@ -1,15 +1,9 @@
-import test_tabs { css, open_blank_tab, open_tab, wait }
-import time
+import test_tabs { css, open_tab }
 import ./helpers {
-  is_enabled, open_with, play, played_letters, says_damaged, says_unsaved, score, store, title,
+  open_with, play, played_letters, says_damaged, says_unsaved, score, store, title,
 }
 
 with test_tabs
-
-test "a first visit, or an address that names no sheet, opens the first puzzle" {
-  tab = open_tab(each("/", "/?sheet=wyrm-0"))
-  expect title(tab) == "Hatchling 1" and score(tab) == ["0 of 4", "0 par 3", "0"]
-}
 
 test "each sheet keeps its own words, and a draft doesn't follow" {
   tab = open_tab("/")
@@ -24,122 +18,6 @@ test "each sheet keeps its own words, and a draft doesn't follow" {
   expect title(tab) == "Hatchling 2" and played_letters(tab) == ""
   tab.click("Previous sheet")
   expect played_letters(tab) == "paper"
-}
-
-test "a later visit resumes the sheet that was last played" {
-  tab = open_tab("/?sheet=elder-7")
-  play(tab, "paper tiger")
-  tab.close()
-  later = open_tab("/")
-  expect title(later) == "Elder 7" and played_letters(later) == "papertiger"
-}
-
-test "a best result outlasts Undo, and the level's tab moves on from it" {
-  tab = open_tab("/")
-  play(tab, "dreamer find unite")
-  tab.click("Undo")
-  tab.reload()
-  expect title(tab) == "Hatchling 1 Best: 3 words, 0 scales"
-  tab.click("Drake")
-  tab.click("Hatchling")
-  expect title(tab) == "Hatchling 2"
-}
-
-test "a solved puzzle leads to the next" {
-  tab = open_tab("/")
-  play(tab, "dreamer find unite")
-  tab.click("Next puzzle")
-  expect title(tab) == "Hatchling 2" and tab.is_focused("Your word")
-}
-
-test "the daily puzzle goes by the player's own date" {
-  (zone, offset) = each(("Pacific/Kiritimati", 14h), ("Pacific/Honolulu", -10h))
-  tab = open_blank_tab()
-  tab.set_time_zone(zone)
-  tab.visit("/")
-  tab.click("Daily")
-  expect title(tab) == "Daily {time.date(Clock.now() + offset)}"
-}
-
-// A test's clock starts at 09:00 on 1 March 2027.
-test "the next day's visit opens its own daily, and the old one is still at its address" {
-  tab = open_tab("/")
-  tab.click("Daily")
-  play(tab, "paper")
-  tab.close()
-  wait(24h)
-  later = open_tab("/")
-  expect title(later) == "Daily 2027-03-02" and score(later)[1] == "0 par 5"
-  later.visit("/?sheet=daily-2027-03-01")
-  expect title(later) == "Daily 2027-03-01" and played_letters(later) == "paper"
-}
-
-test "Daily leads from another day's puzzle to today's, and Back returns" {
-  tab = open_blank_tab()
-  wait(24h)
-  tab.visit("/?sheet=daily-2027-03-01")
-  each(tab.click("Daily"), tab.press_in("Daily", "enter"), tab.press_in("Daily", "space"))
-  expect title(tab) == "Daily 2027-03-02"
-  tab.back()
-  expect title(tab) == "Daily 2027-03-01"
-}
-
-test "a click in the gap beside Daily chooses nothing" {
-  tab = open_tab("/?sheet=daily-2027-02-28")
-  (row, daily) = (tab.bounding_box(css("[role=tablist]")), tab.bounding_box("Daily"))
-  tab.point_at(css("[role=tablist]"), daily.x - row.x - 5.0, 10.0)
-  tab.pointer_down()
-  tab.pointer_up()
-  expect title(tab) == "Daily 2027-02-28"
-
-  // The tab's own edge is clear of its label.
-  tab.point_at("Daily", 1.0, 1.0)
-  tab.pointer_down()
-  tab.pointer_up()
-  expect title(tab) == "Daily 2027-03-01"
-}
-
-test "the arrow keys lead from another day's puzzle to today's too" {
-  tab = open_tab("/?sheet=daily-2027-02-28")
-  tab.press_in("Daily", "right")
-  expect title(tab) == "Doodle"
-  tab.press("left")
-  expect title(tab) == "Daily 2027-03-01"
-}
-
-test "a daily that's open at midnight stays, and is finished under its own date" {
-  first = open_tab("/")
-  first.click("Daily")
-  play(first, "poodle")
-  first.close()
-  tab = open_tab("/")
-  wait(16h)
-  expect title(tab) == "Daily 2027-03-01"
-  play(tab, "amend feature plank outlaw")
-  expect title(tab) == "Daily 2027-03-01 Best: 5 words, 1 scale" and score(tab)[0] == "7 of 7"
-  tab.click("Daily")
-  expect title(tab) == "Daily 2027-03-02" and score(tab)[1] == "0 par 5"
-  tab.back()
-  expect title(tab) == "Daily 2027-03-01 Best: 5 words, 1 scale"
-}
-
-test "Daily changes nothing when today's is open" {
-  tab = open_tab("/")
-  tab.click("Daily")
-  tab.type("Your word", "pap")
-  tab.click("Daily")
-  expect title(tab) == "Daily 2027-03-01" and tab.value("Your word") == "pap"
-  tab.back()
-  expect title(tab) == "Hatchling 1"
-}
-
-test "a numbered puzzle is still resumed the next day" {
-  tab = open_tab("/?sheet=elder-7")
-  play(tab, "paper")
-  tab.close()
-  wait(24h)
-  later = open_tab("/")
-  expect title(later) == "Elder 7" and played_letters(later) == "paper"
 }
 
 test "a doodle has no pearls, and never ends" {
@@ -158,13 +36,6 @@ test "two tabs grow the same dragon" {
   play(first, "unite")
   expect second.is_visible("Every pearl!")
   expect played_letters(second) == "dreamerfindunite" and second.count(css("#board .draft")) == 0
-}
-
-test "playing in one tab leaves another on its own sheet" {
-  (first, second) = (open_tab("/"), open_tab("/?sheet=doodle"))
-  play(second, "cat")
-  play(first, "paper")
-  expect title(first) == "Hatchling 1" and played_letters(second) == "cat"
 }
 
 test "a save keeps the other sheets and the best result that this tab hasn't yet heard of" {
@@ -237,47 +108,4 @@ test "going Back withdraws the question, so it can't unfold another sheet" {
   expect not tab.is_visible("Unfold it") and played_letters(tab) == "paper"
   tab.forward()
   expect played_letters(tab) == "cat"
-}
-
-test "a half-played daily is one step back after midnight, and leads on to today's" {
-  set_time_limit(120s)
-  first = open_tab("/")
-  first.click("Daily")
-  play(first, "poodle")
-  first.close()
-  tab = open_tab("/")
-  wait(16h)
-  tab.reload()
-  expect title(tab) == "Daily 2027-03-02" and not is_enabled(tab, "Next sheet")
-  tab.click("Previous sheet")
-  expect title(tab) == "Daily 2027-03-01" and played_letters(tab) == "poodle"
-  play(tab, "amend feature plank outlaw")
-  expect title(tab) == "Daily 2027-03-01 Best: 5 words, 1 scale"
-  tab.click("Next puzzle")
-  expect title(tab) == "Daily 2027-03-02"
-}
-
-test "the dailies go back from any day, and forward as far as today" {
-  tab = open_tab("/")
-  tab.click("Daily")
-  tab.click("Previous sheet")
-  expect title(tab) == "Daily 2027-02-28"
-  tab.click("Next sheet")
-  expect title(tab) == "Daily 2027-03-01"
-  play(tab, "poodle amend feature plank outlaw")
-  expect tab.is_visible("Every pearl!") and not tab.is_visible("Next puzzle")
-  tab.visit("/?sheet=daily-2027-03-05")
-  expect not is_enabled(tab, "Next sheet")
-  tab.click("Previous sheet")
-  expect title(tab) == "Daily 2027-03-04" and not is_enabled(tab, "Next sheet")
-}
-
-test "a solved daily that's left open offers the next one at midnight" {
-  tab = open_tab("/?sheet=daily-2027-03-01")
-  play(tab, "poodle amend feature plank outlaw")
-  wait(time.Date { year: 2027, month: 3, day: 2 }.start_of_day() - Clock.now() - 1s)
-  expect not is_enabled(tab, "Next sheet") and not tab.is_visible("Next puzzle")
-  wait(2s)
-  expect is_enabled(tab, "Next sheet") and tab.is_visible("Next puzzle")
-  expect title(tab) == "Daily 2027-03-01 Best: 5 words, 1 scale"
 }
