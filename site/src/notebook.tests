@@ -1,10 +1,10 @@
 import json
 import random
 import ./dragon { Dragon }
-import ./model { Game, Player }
 import ./puzzle { Puzzle }
 import ./round { Round }
 import ./salvage { read_whole }
+import ./tabs_model { Game, Player }
 
 test "the first unsolved puzzle skips those that were ever solved, in that level alone" {
   solved = Round(Puzzle(Dragon.from_words(["a"]), []), ["a"])
@@ -16,7 +16,7 @@ test "the first unsolved puzzle skips those that were ever solved, in that level
   expect notebook.first_unsolved(:elder) == Sheet.numbered(:elder, 1)
 }
 
-// The walk in mishaps.tests goes through the page. This one is quick enough to meet the rare cases.
+// The walk in saves.tests goes through the page. This one is quick enough to meet the rare cases.
 test "three tabs' notebooks agree with the model, whichever of their saves fail" (seed: u32) {
   (sheet, puzzle) = (first_sheet, first_sheet.puzzle())
   var rng = random.new(seed)

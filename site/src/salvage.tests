@@ -1,5 +1,10 @@
 import json
+import test_tabs { BrowserTab, css, open_tab }
 import ./best { Solve }
+import ./helpers {
+  damage_notice, open_with, play, played_letters, saved_text, says_damaged, says_unsaved, score,
+  store, text_set_aside, title,
+}
 import ./puzzle { Puzzle }
 import ./round { Round }
 
@@ -151,4 +156,166 @@ test "a solved game outlasts another that damage has given its key" {
   (own, stray) = (entry(("hatchling-1", solved)), entry(("hatchling-1", games[0].1)))
   text = text_of(each([own, stray], [stray, own]))
   expect read_whole(text) is none and salvage(text).sheets.get("hatchling-1") == solved
+}
+
+// The rest are about what the page says and keeps when its saved text is damaged.
+
+const one_damaged = `{"sheets":{"elder-2":{"words":["paper","tiger"],"fewest_words":11},`
+  + `"doodle":{"words":7}},"last_played":"elder-2"}`
+
+test "a damaged entry costs only its own sheet, and the player is told" with test_tabs {
+  tab = open_with(one_damaged)
+  expect title(tab) == "Elder 2 Best: 11 words" and played_letters(tab) == "papertiger"
+  expect says_damaged(tab)
+  tab.click("Doodle")
+  expect played_letters(tab) == ""
+  play(tab, "cat")
+  tab.reload()
+  expect played_letters(tab) == "cat" and not says_damaged(tab)
+  expect text_set_aside(tab) == one_damaged
+  tab.visit("/?sheet=elder-2")
+  expect title(tab) == "Elder 2 Best: 11 words" and played_letters(tab) == "papertiger"
+}
+
+test "the player is told too when no game can be read, but not on a first visit" with test_tabs {
+  expect not says_damaged(open_tab("/"))
+  saved = each(`{"sheets":{"elder-2":{"wor`, "")
+  tab = open_with(saved)
+  expect title(tab) == "Hatchling 1" and played_letters(tab) == "" and says_damaged(tab)
+  play(tab, "cat")
+  expect text_set_aside(tab) == saved
+}
+
+test "damage is set aside by the first save that works, and costs no more for one that fails"
+    with test_tabs {
+  tab = open_with(one_damaged)
+  tab.click("Doodle")
+  tab.set_storage_full(true)
+  play(tab, "paper")
+  expect says_unsaved(tab) and saved_text(tab) == one_damaged
+  tab.set_storage_full(false)
+  play(tab, "tiger")
+  tab.reload()
+  expect played_letters(tab) == "papertiger"
+  expect text_set_aside(tab) == one_damaged
+  tab.visit("/?sheet=elder-2")
+  expect title(tab) == "Elder 2 Best: 11 words" and played_letters(tab) == "papertiger"
+}
+
+test "a tab that's open when the text is damaged saves the games that it knew, with the rest"
+    with test_tabs {
+  set_time_limit(120s)
+  tab = open_tab("/?sheet=doodle")
+  play(tab, "paper")
+  tab.click("Drake")
+  if each(false, true) {
+    tab.set_storage_full(true)
+    play(tab, "paper")
+    tab.click("Undo")
+    tab.set_storage_full(false)
+  }
+
+  cut_off = one_damaged.first_bytes(one_damaged.size - 30)
+  store(tab, cut_off, is_heard: each(true, false))
+  play(tab, "cat")
+  expect tab.texts(css("body")).join("").split_text(damage_notice).list().size == 2
+  expect text_set_aside(tab) == cut_off
+  for (key, letters) in [("drake-1", "cat"), ("doodle", "paper"), ("elder-2", "papertiger")] {
+    tab.visit("/?sheet={key}")
+    expect played_letters(tab) == letters
+  }
+}
+
+// Returns the damaged text, with Doodle open.
+fn damage_two_games(tab: BrowserTab, was: Str, now: Str) -> Text {
+  play(tab, "bleaker find abide")
+  tab.click("Doodle")
+  play(tab, "paper tiger lemon")
+  damaged = saved_text(tab)?.replace(was, now) else panic("expected a save")
+  store(tab, damaged, is_heard: false)
+  tab.reload()
+  damaged
+}
+
+test "damage that's still JSON is reported and set aside, and costs no intact game" with test_tabs {
+  set_time_limit(120s)
+  (was, now, left) = each(
+    ("tiger", "tigxr", "paper"),
+    ("sheets", "sheetz", "papertigerlemon"),
+    (`"doodle":{"words"`, `"doodle":{"wordz"`, ""),
+  )
+  tab = open_tab("/")
+  damaged = damage_two_games(tab, was, now)
+  expect played_letters(tab) == left and says_damaged(tab)
+  play(tab, "cat")
+  expect text_set_aside(tab) == damaged
+  tab.reload()
+  expect played_letters(tab) == "{left}cat" and not says_damaged(tab)
+  tab.visit("/?sheet=hatchling-1")
+  expect title(tab) == "Hatchling 1 Best: 3 words, 0 scales"
+  expect played_letters(tab) == "bleakerfindabide"
+}
+
+test "damage to several sheets, or to a Best's dragon, goes in one copy before any is saved over"
+    with test_tabs {
+  set_time_limit(120s)
+  tab = open_tab("/")
+  damaged = damage_two_games(tab, `er","`, `xr","`)
+  expect played_letters(tab) == "" and says_damaged(tab)
+
+  // The mended text is shorter, so there would be room for it alone.
+  tab.set_storage_full(true)
+  play(tab, "a")
+  expect says_unsaved(tab) and saved_text(tab) == damaged
+  tab.set_storage_full(false)
+  play(tab, "cat")
+  tab.visit("/?sheet=hatchling-1")
+  expect title(tab) == "Hatchling 1 Best: 3 words" and not says_damaged(tab)
+  play(tab, "cat")
+  expect text_set_aside(tab) == damaged
+}
+
+test "a tab that's open when a dragon is cut short keeps all of it" with test_tabs {
+  set_time_limit(120s)
+  tab = open_tab("/?sheet=doodle")
+  play(tab, "paper tiger lemon")
+  damaged = saved_text(tab)?.replace(each("tiger", "words"), "zzz")
+  store(tab, damaged, is_heard: each(true, false))
+  tab.click("Drake")
+  play(tab, "cat")
+  expect says_damaged(tab) and text_set_aside(tab) == damaged
+  tab.visit("/?sheet=doodle")
+  expect played_letters(tab) == "papertigerlemon"
+}
+
+test "a count below one is no Best" with test_tabs {
+  set_time_limit(120s)
+  tab = open_with(`{"sheets":{"hatchling-1":{"words":[],"fewest_words":` + each("-3", "0") + "}}}")
+  expect title(tab) == "Hatchling 1" and says_damaged(tab)
+  tab.click("Album")
+  expect tab.has_text(css(".album"), "Your album is empty.")
+  tab.click("Close")
+  play(tab, "bleaker find abide")
+  expect tab.is_visible("This is your best")
+}
+
+test "a count of one or more is a Best, and isn't damage" with test_tabs {
+  (count, best) = each(("1", "1 word"), ("2", "2 words"))
+  tab = open_with(`{"sheets":{"hatchling-1":{"words":[],"fewest_words":` + count + "}}}")
+  expect title(tab) == "Hatchling 1 Best: {best}" and not says_damaged(tab)
+}
+
+test "saved words that break the rules are left off" with test_tabs {
+  tab = open_with(`{"sheets":{"hatchling-1":{"words":["paper","flame","cat"]}}}`)
+  expect played_letters(tab) == "paper" and says_damaged(tab)
+}
+
+test "saved words after the last pearl are left off, so one Undo opens the puzzle again"
+    with test_tabs {
+  saved = `{"sheets":{"hatchling-1":{"words":["dreamer","find","unite","banana"]}}}`
+  tab = open_with(saved)
+  expect score(tab) == ["4 of 4", "3 par 3", "0"]
+  expect not says_damaged(tab)
+  tab.click("Undo")
+  expect played_letters(tab) == "dreamerfind" and tab.is_visible("Your word")
 }
