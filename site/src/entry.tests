@@ -200,3 +200,9 @@ test "a letter that's typed elsewhere on the page goes to the field" {
   tab.press("p")
   expect tab.is_focused("Your word") and tab.value("Your word") == "p"
 }
+
+test "a dragon that's boxed in is told so" {
+  tab = open_tab("/?sheet=drake-1")
+  play(tab, "dry")
+  expect advice(tab) == "No word fits from here. Undo to back out."
+}

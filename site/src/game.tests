@@ -1,36 +1,77 @@
 import random
 import test_tabs { css, open_tab }
+import ./folding_model { follow }
 import ./helpers { letters, play, played_letters, score, start_over, title }
 import ./lexicon { all_words }
+
+with test_tabs
 
 // So no word is too long to type, and a longer draft is never cut down to a word and played.
 expect all_words().all(word => word.size < longest_draft)
 
-// The model is of Hatchling 1. It's written from the README, and uses none of the game's code.
-const model_pearls: List<(Int, Int)> = [(-2, 2), (0, 2), (2, 3), (0, 4)]
+const route = "verb equip kiosk notice justify"
 
-data Path { collision: Size?, pearls: Int, scales: Int }
+test "gathering the last pearl ends the puzzle, and Undo opens it again" {
+  tab = open_tab("/?sheet=drake-1")
+  tab.paste("Your word", "{route} cat dog")
 
-fn follow(text: Str) -> Path {
-  var (x, y, dx, dy) = (0, 0, 1, 0)
-  var written = Map<(Int, Int), u8>(), scales = 0, collision: Size? = none
-  written[(0, 0)] = ' '
-  for i, letter in text.bytes {
-    (x, y) = (x + dx, y + dy)
-    if written.get((x, y)) is some(held) {
-      if held != letter {
-        collision = i
-        break
-      }
+  // The O of "notice" lands on the O of "kiosk".
+  expect score(tab) == ["7 of 7", "5 par 5", "1"]
+  expect tab.is_visible("You took 5 words, which is right on par.")
+  expect tab.count(css("#word, #board .draft")) == 0
 
-      scales += 1
-    }
+  tab.click("Undo")
+  expect not tab.is_visible("Every pearl!") and tab.is_visible("Your word")
+  expect played_letters(tab) == "verbequipkiosknotice"
+}
 
-    written[(x, y)] = letter
-    (dx, dy) = if "aeiou".bytes.has(letter) { (dy, -dx) } else { (-dy, dx) }
-  }
+test "Undo gives back a word's pearls and scales, and clears a refused draft" {
+  tab = open_tab("/?sheet=drake-1")
+  expect tab.is_disabled("Undo")
+  play(tab, "paper fleet baba")
+  tab.click("Undo")
+  expect score(tab) == ["1 of 7", "1 par 5", "0"] and tab.value("Your word") == ""
+  tab.click("Undo")
+  expect score(tab) == ["0 of 7", "0 par 5", "0"] and tab.is_disabled("Undo")
+}
 
-  Path { collision, pearls: model_pearls.count(pearl => written.has(pearl)), scales }
+test "starting over asks first" {
+  tab = open_tab("/?sheet=drake-1")
+  play(tab, "paper tiger")
+  tab.click("Start over")
+  tab.click("Cancel")
+  expect played_letters(tab) == "papertiger"
+  start_over(tab)
+  expect played_letters(tab) == ""
+}
+
+test "starting over unfolds every word, and gives back every scale" {
+  tab = open_tab("/?sheet=doodle")
+  play(tab, "extreme banana paper fleet")
+  expect score(tab) == ["23", "4", "2"]
+  start_over(tab)
+  expect score(tab) == ["0", "0", "0"]
+}
+
+test "going Back withdraws the question, so it can't unfold another sheet" {
+  tab = open_tab("/")
+  play(tab, "paper")
+  tab.click("Doodle")
+  play(tab, "cat")
+  tab.click("Start over")
+  expect tab.is_visible("Unfold it")
+  tab.back()
+  expect not tab.is_visible("Unfold it") and played_letters(tab) == "paper"
+  tab.forward()
+  expect played_letters(tab) == "cat"
+}
+
+test "a doodle has no pearls, and never ends" {
+  tab = open_tab("/")
+  tab.click("Doodle")
+  play(tab, "paper fleet")
+  expect score(tab) == ["10", "2", "1"]
+  expect tab.count(css("#board .pearl")) == 0 and tab.is_visible("Your word")
 }
 
 // Over par, at par and under par. Random words alone would seldom finish.
@@ -48,7 +89,7 @@ const moves: List<Move> = [
   :go_on, :go_on, :go_on, :go_on, :go_on, :stray, :stray, :stray, :undo, :start_over, :reload,
 ]
 
-test "two tabs that take turns show the model's words, score and best result" with test_tabs {
+test "two tabs that take turns show the model's words, score and best result" {
   set_time_limit(5m)
   var rng = random.new(1)
   tabs = [open_tab("/"), open_tab("/")]
@@ -99,50 +140,4 @@ test "two tabs that take turns show the model's words, score and best result" wi
   // The walk has to have bettered its result twice, and then done worse.
   counts = results.map(result => result.0)
   expect [4, 3, 2].all(count => counts.has(count)) and counts.last() != 2 and collisions > 0
-}
-
-// These are of four shapes, and often earn scales from each other.
-const swappable: List<Text> = [
-  "paper", "camel", "lemon", "fleet", "float", "sweet", "cat", "hen", "pet", "emblem", "unplug",
-  "bobob",
-]
-
-fn shape(word: Str) -> List<Bool> { word.bytes.map(letter => "aeiou".bytes.has(letter)) }
-
-test "a swap is made just when the model has a listed word of that shape, and no collision" {
-  var rng = random.new(each(0..8))
-  var played = Round(none, []), words = List<Text>(), swaps = 0, collisions = 0
-  for _ in 0..600 {
-    word = swappable[rng.below(swappable.size)]
-    if words.size < 6 and played.play(word) {
-      words.push(word)
-      continue
-    }
-
-    if words.is_empty() { continue }
-    index = rng.below(words.size)
-    wanted = words[..index] + [word] + words[index + 1..]
-    scales = follow(words.join("")).scales
-    refusal = played.swap(index, word)
-    if word == "bobob" {
-      expect refusal == some(:unlisted)
-    } else if shape(word) != shape(words[index]) {
-      expect refusal == some(:other_shape)
-    } else if follow(wanted.join("")).collision is not none {
-      expect refusal is some(:collides(_))
-      collisions += 1
-    } else {
-      expect refusal is none
-      words = wanted
-      swaps += 1
-    }
-
-    expect played == Round(none, words) and played.dragon.strip.scales() == scales
-    if rng.below(10) == 0 {
-      words.truncate(index)
-      played = played.cut_to(index)
-    }
-  }
-
-  expect swaps > 0 and collisions > 0
 }

@@ -23,14 +23,6 @@ test "each sheet keeps its own words, and a draft doesn't follow" {
   expect played_letters(tab) == "paper"
 }
 
-test "a doodle has no pearls, and never ends" {
-  tab = open_tab("/")
-  tab.click("Doodle")
-  play(tab, "paper fleet")
-  expect score(tab) == ["10", "2", "1"]
-  expect tab.count(css("#board .pearl")) == 0 and tab.is_visible("Your word")
-}
-
 test "two tabs grow the same dragon" {
   (first, second) = (open_tab("/"), open_tab("/"))
   play(first, "dreamer")
@@ -84,19 +76,6 @@ test "the player is told of a failed save, and the next one makes it good" {
   play(tab, "tiger")
   tab.reload()
   expect played_letters(tab) == "papertiger"
-}
-
-test "going Back withdraws the question, so it can't unfold another sheet" {
-  tab = open_tab("/")
-  play(tab, "paper")
-  tab.click("Doodle")
-  play(tab, "cat")
-  tab.click("Start over")
-  expect tab.is_visible("Unfold it")
-  tab.back()
-  expect not tab.is_visible("Unfold it") and played_letters(tab) == "paper"
-  tab.forward()
-  expect played_letters(tab) == "cat"
 }
 
 test "a tab whose save failed saves again, though another tab has saved since" {
