@@ -1,6 +1,5 @@
 #!/usr/bin/env python3
 """Times the album on the built site in Chromium, with 1,000 solved puzzles."""
-import json
 import os
 import sys
 from datetime import date, timedelta
@@ -53,9 +52,7 @@ def main():
                     route = tab.run_in_game(READ_ROUTE)
                 games[key] = solved(route)
 
-        saved = json.dumps({"sheets": games})
-        tab.visit(f"{site}/icon.svg")
-        tab.run(f"localStorage.setItem('paper-dragon', {json.dumps(saved)})")
+        tab.leave_saved(site, games)
 
         # The machine may be busy, so it takes the quickest of three fresh visits.
         answers = []

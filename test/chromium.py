@@ -16,6 +16,9 @@ HELPERS = """
   const all = selector => [...document.querySelectorAll(selector)];
   const texts = selector => all(selector).map(it => it.textContent);
   const button = name => all("button").find(it => (it.ariaLabel ?? it.textContent) == name);
+"""
+
+WAIT_FOR_GAME = """
   while (!button("Album")) await frame();
   await frame();
 """
@@ -57,9 +60,23 @@ class Tab:
         assert "exceptionDetails" not in answer, answer
         return answer["result"].get("value")
 
+    def wait_for_game(self):
+        """Waits until the game has been drawn, with any change that's just been made."""
+        self.run(f"(async () => {{ {HELPERS} {WAIT_FOR_GAME} }})()")
+
     def run_in_game(self, body):
         """Runs a function's body, which can use HELPERS, once the game has been drawn."""
+        self.wait_for_game()
         return self.run(f"(async () => {{ {HELPERS} {body} }})()")
+
+    def leave_saved(self, site, games):
+        """Leaves just these games in storage for the next visit, or nothing if there are none."""
+        # Only a page of the site can reach its storage. The icon is one that doesn't run the game.
+        self.visit(f"{site}/icon.svg")
+        self.run("localStorage.clear()")
+        if games:
+            text = json.dumps({"sheets": games})
+            self.run(f"localStorage.setItem('paper-dragon', {json.dumps(text)})")
 
 
 class QuietFiles(http.server.SimpleHTTPRequestHandler):

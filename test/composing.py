@@ -13,13 +13,12 @@ class Player:
 
     def __init__(self, tab, site, sheet="doodle"):
         self.tab, self.address = tab, f"{site}/?sheet={sheet}"
-        tab.visit(f"{site}/icon.svg")
-        tab.run("localStorage.clear()")
+        tab.leave_saved(site, {})
         self.reload()
 
     def reload(self):
         self.tab.visit(self.address)
-        self.tab.run_in_game("")
+        self.tab.wait_for_game()
 
     def compose(self, *stages):
         for text in stages:

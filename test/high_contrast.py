@@ -32,7 +32,7 @@ MEASURE = """
 
 def readable(tab, selector):
     """Checks that each match can be read, and returns what was measured."""
-    tab.run_in_game("")
+    tab.wait_for_game()
     picture = tab.call("Page.captureScreenshot")["data"]
     found = tab.run_in_game(f"const picture = {picture!r}, selector = {selector!r}; {MEASURE}")
     assert found, f"Nothing matches {selector}."
@@ -43,7 +43,7 @@ def readable(tab, selector):
 
 def the_highlight_can_be_read(tab, site):
     tab.visit(f"{site}/?sheet=doodle")
-    tab.run_in_game("")
+    tab.wait_for_game()
     tab.call("Input.insertText", text="fle")
     for word in ["flea", "fled"]:
         tab.press("ArrowDown")

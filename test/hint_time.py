@@ -1,6 +1,5 @@
 #!/usr/bin/env python3
 """Times Hint on the built site in Chromium. A page test can't, since its clock is simulated."""
-import json
 import math
 import os
 import random
@@ -13,29 +12,23 @@ from chromium import open_site
 LIMIT_SECONDS = 2
 
 # Runs in the page, and times the click up to the frame that shows its answer.
-TAKE_HINT = """(async () => {
-  const frame = () => new Promise(done => requestAnimationFrame(() => setTimeout(done)));
-  const button = () => [...document.querySelectorAll("button")].find(it => it.innerText == "Hint");
-  while (!button()) await frame();
-  await frame();
+TAKE_HINT = """
   const start = performance.now();
-  button().click();
+  button("Hint").click();
   await frame();
   return {
     seconds: (performance.now() - start) / 1000,
-    hint: document.querySelector("#word").value,
+    hint: all("#word")[0].value,
     advises_undo: document.body.innerText.includes("Try Undo."),
-    words: [...document.querySelectorAll(".played li")].map(it => it.textContent),
+    words: texts(".played li"),
   };
-})()"""
+"""
 
 
 def take_hint(tab, site, sheet, words):
-    tab.visit(f"{site}/icon.svg")
-    saved = json.dumps({"sheets": {sheet: {"words": words}}})
-    tab.run(f"localStorage.setItem('paper-dragon', {json.dumps(saved)})")
+    tab.leave_saved(site, {sheet: {"words": words}})
     tab.visit(f"{site}/?sheet={sheet}")
-    return tab.run(TAKE_HINT)
+    return tab.run_in_game(TAKE_HINT)
 
 
 def fold(letters, head, word):
