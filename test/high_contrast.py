@@ -9,6 +9,13 @@ from chromium import open_site
 # This is WCAG's least contrast for text.
 READABLE = 4.5
 
+# A button fades from one color to the next, and has less contrast on the way.
+LET_COLORS_SETTLE = """
+  while (document.getAnimations().some(it => it.transitionProperty?.endsWith("color"))) {
+    await frame();
+  }
+"""
+
 # An element's background is its commonest shade, and its contrast is the greatest against that.
 MEASURE = """
   const bytes = Uint8Array.from(atob(picture), it => it.charCodeAt(0));
@@ -32,7 +39,7 @@ MEASURE = """
 
 def readable(tab, selector):
     """Checks that each match can be read, and returns what was measured."""
-    tab.wait_for_game()
+    tab.run_in_game(LET_COLORS_SETTLE)
     picture = tab.call("Page.captureScreenshot")["data"]
     found = tab.run_in_game(f"const picture = {picture!r}, selector = {selector!r}; {MEASURE}")
     assert found, f"Nothing matches {selector}."
