@@ -86,6 +86,24 @@ def an_input_event_after_the_end_plays_nothing_more(tab, site):
     expect(player.sees(), ("paper", "tiger"))
 
 
+def hint_takes_the_place_of_what_is_being_composed(tab, site):
+    player = Player(tab, site, "hatchling-1")
+    player.compose("paper tiger")
+    player.click("Hint")
+    expect(player.sees(), ("", "dreamer"))
+    tab.press("Enter", text="\r")
+    expect(player.sees(), ("dreamer", ""))
+
+
+def undo_drops_what_is_being_composed(tab, site):
+    player = Player(tab, site)
+    player.insert("cat ")
+    player.compose("paper tiger")
+    expect(player.sees(), ("cat", "paper tiger"))
+    player.click("Undo")
+    expect(player.sees(), ("", ""))
+
+
 PIECES = ["paper", "Tiger", "car", "pet", "flame", "purée", "zz", "a", "-", "日本"]
 
 
@@ -142,6 +160,8 @@ def main():
         a_phrase_can_earn_a_best(tab, site)
         a_guess_that_is_withdrawn_plays_nothing(tab, site)
         an_input_event_after_the_end_plays_nothing_more(tab, site)
+        hint_takes_the_place_of_what_is_being_composed(tab, site)
+        undo_drops_what_is_being_composed(tab, site)
         for session in sessions():
             composing_does_what_pasting_does(tab, site, *session)
 

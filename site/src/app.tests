@@ -1,7 +1,21 @@
 import test_tabs { css, open_tab, wait }
-import ./helpers { play }
+import ./helpers { advice, play, score, title }
 
 with test_tabs
+
+test "the README's first puzzle goes as it says" {
+  tab = open_tab("/")
+  expect title(tab) == "Hatchling 1"
+  play(tab, "BLEAKER")
+  expect score(tab) == ["2 of 4", "1 par 3", "0"]
+  tab.type("Your word", "BREAKFAST")
+  expect advice(tab) == "It wins 2 pearls and 1 scale! Press Enter to fold it in."
+  tab.press("enter")
+  expect tab.is_visible("You took 2 words, which is 1 under par.")
+  expect title(tab) == "Hatchling 1 Best: 2 words, 1 scale"
+  tab.click("Copy result")
+  expect tab.is_visible("Copied, with a link to this puzzle.")
+}
 
 test "the page fits a small phone, with the field just under the board" {
   tab = open_tab("/?sheet=elder-1")

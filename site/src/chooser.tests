@@ -23,6 +23,14 @@ test "a solved puzzle leads to the next" {
   expect title(tab) == "Hatchling 2" and tab.is_focused("Your word")
 }
 
+test "a level's last puzzle leads to no other" {
+  tab = open_tab("/?sheet=hatchling-9999")
+  tab.click("Solution")
+  play(tab, "pioneer heel emblem")
+  expect title(tab) == "Hatchling 9999 Best: 3 words, 1 scale, helped"
+  expect not tab.is_visible("Next puzzle") and not is_enabled(tab, "Next sheet")
+}
+
 test "Daily leads from another day's puzzle to today's, and Back returns" {
   tab = open_blank_tab()
   wait(24h)

@@ -1,7 +1,7 @@
 import random
 import test_tabs { BrowserTab, css, open_tab, role }
 import ./dragon { Dragon }
-import ./helpers { letters, play, played_letters }
+import ./helpers { advice, letters, play, played_letters }
 import ./lexicon { all_words }
 
 with test_tabs
@@ -67,6 +67,18 @@ test "the arrow keys and Enter pick a suggestion, and a second Enter plays it" {
   expect tab.value("Your word") == "dragons" and played_letters(tab) == ""
   tab.press("enter")
   expect played_letters(tab) == "dragons" and letters(tab, draft_letters) == ""
+}
+
+test "an empty doodle has twelve words to try, and one Escape clears a draft and its suggestion" {
+  tab = open_tab("/?sheet=doodle")
+  expect advice(tab) == "There's nothing to chase here. Coil as you like, and hunt for scales."
+  offered = tab.texts(css("[aria-label='Words to try'] [role=option]"))
+  expect offered.size == 12 and offered[..3] == ["grassy", "scarab", "boom"]
+  tab.type("Your word", "DRAGO")
+  tab.press("down")
+  expect letters(tab, draft_letters) == "dragon"
+  tab.press("escape")
+  expect tab.value("Your word") == "" and letters(tab, "#board .letter") == ""
 }
 
 test "a suggestion's shape is the path that it would take from the head" {

@@ -1,4 +1,4 @@
-import test_tabs { open_blank_tab, open_tab, wait }
+import test_tabs { css, open_blank_tab, open_tab, wait }
 import time
 import ./helpers { is_enabled, play, played_letters, score, title }
 
@@ -7,6 +7,17 @@ with test_tabs
 test "a first visit, or an address that names no sheet, opens the first puzzle" {
   tab = open_tab(each("/", "/?sheet=wyrm-0"))
   expect title(tab) == "Hatchling 1" and score(tab) == ["0 of 4", "0 par 3", "0"]
+}
+
+test "an address with a leading zero opens the same sheet, and the same game" {
+  set_time_limit(120s)
+  tab = open_tab("/?sheet=drake-01")
+  expect title(tab) == "Drake 1"
+  play(tab, "verb")
+  tab.visit("/?sheet=drake-1")
+  expect played_letters(tab) == "verb"
+  tab.click("Album")
+  expect tab.texts(css(".keepsake :is(b, small)")) == ["Drake 1", "1 of 7 pearls"]
 }
 
 test "a later visit resumes the sheet that was last played" {

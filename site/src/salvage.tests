@@ -299,6 +299,33 @@ test "a count below one is no Best" with test_tabs {
   expect tab.is_visible("This is your best")
 }
 
+test "a solved dragon whose count is below one is solved, but has no Best" with test_tabs {
+  set_time_limit(120s)
+  game = `{"words":["bleaker","find","abide"],"fewest_words":-3}`
+  tab = open_with(`{"sheets":{"hatchling-1":` + game + "}}")
+  expect tab.is_visible("Every pearl!") and says_damaged(tab) and title(tab) == "Hatchling 1"
+  expect tab.count(css(".standing")) == 0
+  tab.click("Album")
+  expect tab.texts(css(".keepsake small")) == ["4 of 4 pearls"]
+  expect tab.texts(css(".album hgroup p"))[0] == "0 solved, 0 under par"
+  tab.click("Close")
+  tab.click("Undo")
+  play(tab, "abide")
+  expect title(tab) == "Hatchling 1 Best: 3 words, 0 scales" and tab.count(css(".standing")) == 1
+}
+
+test "a game under a key with a leading zero is damage, and belongs to no sheet" with test_tabs {
+  set_time_limit(120s)
+  tab = open_with(`{"sheets":{"drake-01":{"words":["verb"]},"doodle":{"words":["cat"]}}}`)
+  expect says_damaged(tab)
+  tab.click("Drake")
+  expect title(tab) == "Drake 1" and played_letters(tab) == ""
+  tab.click("Doodle")
+  expect played_letters(tab) == "cat"
+  tab.click("Album")
+  expect tab.has_text(css(".album"), "Your album is empty.")
+}
+
 test "a count of one or more is a Best, and isn't damage" with test_tabs {
   (count, best) = each(("1", "1 word"), ("2", "2 words"))
   tab = open_with(`{"sheets":{"hatchling-1":{"words":[],"fewest_words":` + count + "}}}")

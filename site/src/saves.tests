@@ -1,8 +1,8 @@
 import random
 import test_tabs { css, open_tab, wait }
 import ./helpers {
-  open_with, play, played_letters, says_damaged, says_helped, says_unsaved, score, start_over,
-  store, swap, title,
+  open_with, play, played_letters, saved_text, says_damaged, says_helped, says_unsaved, score,
+  start_over, store, swap, title,
 }
 import ./tabs_model { Game, Player }
 
@@ -44,6 +44,28 @@ test "a save keeps the other sheets and the best result that this tab hasn't yet
   expect title(tab) == "Hatchling 1 Best: 2 words"
   tab.click("Doodle")
   expect played_letters(tab) == "cat"
+}
+
+// Other builds read this text, so its names and their order have to stay.
+test "the saved text is spelled as it always was" {
+  tab = open_tab("/")
+  tab.click("Hint")
+  play(tab, "dreamer")
+  before = Clock.now().ms()
+  play(tab, "breakfast")
+  after = Clock.now().ms()
+  wait(1m)
+  tab.click("Undo")
+  tab.click("Doodle")
+  play(tab, "cat")
+  text = saved_text(tab) else panic("expected a save")
+  at_ms = text.cut_text(`"at_ms":`).1?.cut('}').0.to_int() else panic("expected a time")
+  expect before <= at_ms <= after
+  expect text.replace("{at_ms}", "T")
+    == `{"sheets":{"hatchling-1":{"words":["dreamer"],"is_helped":false,"fewest_words":2,`
+      + `"best_solve":{"words":["dreamer","breakfast"],"is_helped":true,"at_ms":T},`
+      + `"given":["dreamer"]},"doodle":{"words":["cat"],"is_helped":false,"given":[]}},`
+      + `"last_played":"doodle"}`
 }
 
 // Players have notebooks like this one, so leave its text as it is.

@@ -73,6 +73,22 @@ test "the box keeps its caret at a capital or an accent, and drops other charact
   expect tab.value("Swap PAPER for") == "cafes" and played_words(tab) == "paper"
 }
 
+test "the box keeps 20 letters as the field does, and a pasted space swaps nothing" {
+  (alphabet, kept) = ("ABCDEFGHIJKLMNOPQRSTUVWXYZ", "abcdefghijklmnopqrst")
+  tab = open_tab("/?sheet=doodle")
+  tab.paste("Your word", alphabet)
+  expect tab.value("Your word") == kept
+  play(tab, "paper")
+  choose_word(tab, 0)
+  tab.paste("Swap PAPER for", alphabet)
+  expect tab.value("Swap PAPER for") == kept
+  tab.type("Swap PAPER for", "")
+  tab.paste("Swap PAPER for", "le mon ")
+  expect tab.value("Swap PAPER for") == "lemon" and played_words(tab) == "paper"
+  tab.press("enter")
+  expect played_words(tab) == "lemon"
+}
+
 test "a swap that would collide is refused, so that no word is lost" {
   tab = doodle("paper fleet")
   before = saved_text(tab)
