@@ -26,9 +26,11 @@ pub view Entry() {
         enterkeyhint="go"
         autofocus
         value={game.field_text}
-        on.input={read_field(value, event)}
+        on.input={game.read_input(value, event)}
         on.compositionend={game.commit(value)}
-        on.keydown={if not finder.list.press(event) and event.key == "Escape" { game.type_in("") }}
+        on.keydown={
+          if not finder.list.press(event) and event.key == "Escape" { game.clear_draft() }
+        }
         on.keydown.space.prevent={game.enter()}
         on.blur={finder.list.close()}
       />
@@ -37,15 +39,6 @@ pub view Entry() {
     if game.draft.is_empty() { <Legend/> } else { <Tiles word={game.draft} folds={@folds}/> }
     <p id="advice" role="status" class="tone-{game.remark.tone.name}">{game.remark.text}</p>
   </form>
-}
-
-// A browser may report a composition's text once more, after it has ended and been read.
-fn read_field(text: Str, event: TextEvent) {
-  if event.is_composing {
-    game.compose(text)
-  } else if event.input_type != "insertCompositionText" {
-    game.type_in(text)
-  }
 }
 
 view Legend() {

@@ -23,7 +23,7 @@ task forget_choice {
 }
 
 fn pick(word: Str) {
-  game.type_in(word)
+  game.set_draft(word)
   Window.focus("word")
 }
 

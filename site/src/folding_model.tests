@@ -1,5 +1,5 @@
-// How letters fold, and what they win on Hatchling 1. It's written from the README, and uses none of
-// the game's code.
+// How letters fold, and what they win on Hatchling 1. It's written from the README, and uses none
+// of the game's code.
 
 const model_pearls: List<(Int, Int)> = [(-2, 2), (0, 2), (2, 3), (0, 4)]
 

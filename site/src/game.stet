@@ -7,9 +7,7 @@ import ./grid { Corner }
 import ./hint { hint }
 import ./round { Round }
 import ./saves
-import ./typing { plain_letter }
-
-const longest_draft = 20
+import ./typing { Field }
 
 pub live puzzle = saves.sheet.puzzle()
 pub live pearls: List<Corner> = @puzzle?.pearls else []
@@ -23,17 +21,10 @@ pub live can_bring_back_best = @best?.round is some(it) and it.dragon.words != @
 pub var shows_route = false
 pub live shown_route: Dragon? = if @shows_route { @puzzle?.route } else { none }
 
-// The draft has only the letters a to z.
-pub var draft = ""
-
-// While an input method is composing, the field's text is its own, and may yet be rewritten.
-data Composition { text: Text, draft_before: Text }
-
-var composition: Composition? = none
-pub live field_text: Text = @composition?.text else @draft
-
-// How many times the draft has been refused since it was last changed.
-pub var refusals = 0
+var field = Field("")
+pub live field_text = @field.text()
+pub live draft = @field.draft
+pub live refusals = @field.refusals
 pub live was_refused = @refusals > 0
 
 pub live trial = @dragon.try_out(@draft)
@@ -43,7 +34,7 @@ pub live remark = advise(@dragon, @pearls, @draft, @was_refused)
 task drop_draft {
   restart on saves.sheet, @is_solved
 
-  type_in("")
+  clear_draft()
 }
 
 task hide_route {
@@ -52,56 +43,24 @@ task hide_route {
   @shows_route = false
 }
 
-// A space plays the word before it, so a whole phrase can be typed or pasted. The first word
+// These two replace whatever was typed, or was being composed.
+pub fn set_draft(word: Str) { @field = Field(word) }
+
+pub fn clear_draft() { set_draft("") }
+
+pub fn read_input(text: Str, event: TextEvent) { play_phrase(@field.read_input(text, event)) }
+
+pub fn commit(text: Str) { play_phrase(@field.commit(text)) }
+
+// A space plays the draft before it, so a whole phrase can be typed or pasted. The first word
 // that's refused stays in the field. Whatever follows that, or the last pearl, is dropped.
-pub fn type_in(text: Str) {
-  if @composition.take() is some(ended) { set_draft(ended.draft_before) }
-  parts = in_plain_type(text).split(' ').list()
-
-  // A phone may send no key for its space bar, and then a space inside the draft arrives here.
-  if parts.size == 2 and parts.join("") == @draft {
+fn play_phrase(after_spaces: [Text]) {
+  for next in after_spaces {
     play_draft()
-    return
-  }
-
-  for i, part in parts {
-    if i > 0 {
-      play_draft()
-      if @was_refused or @is_solved { return }
-    }
-
-    set_draft(part)
+    if @was_refused or @is_solved { return }
+    set_draft(next)
   }
 }
-
-// Its letters fold on the board, but nothing is played until it's committed.
-pub fn compose(text: Str) {
-  @composition = Composition { text, draft_before: @composition?.draft_before else @draft }
-  set_draft(text)
-}
-
-// Fold may have read the text already.
-pub fn commit(text: Str) {
-  if @composition is not none { type_in(text) }
-}
-
-fn set_draft(text: Str) {
-  @draft = as_draft(text)
-  @refusals = 0
-}
-
-pub fn as_draft(text: Str) -> Text { letters_of(in_plain_type(text)).first_bytes(longest_draft) }
-
-fn in_plain_type(text: Str) -> Text {
-  var plain = ""
-  for char in text.chars {
-    plain.push_char(if char.is_space() { ' ' } else { plain_letter(char) else char })
-  }
-
-  plain
-}
-
-fn letters_of(text: Str) -> Text { text.bytes.filter(it => it is 'a'..='z').utf8_lossy() }
 
 pub fn enter() {
   commit(@field_text)
@@ -113,9 +72,9 @@ fn play_draft() {
   var longer = copy @round
   if longer.play(@draft) {
     saves.save(:move(longer))
-    set_draft("")
+    clear_draft()
   } else {
-    @refusals += 1
+    @field.refuse()
   }
 }
 
@@ -132,7 +91,7 @@ pub fn take_hint() {
   match hint(@puzzle else return, @dragon) {
     some(word) => {
       saves.save(:help([word]))
-      type_in(word)
+      set_draft(word)
     }
     none => toasts.show("There seems to be no clear way to every pearl from here. Try Undo.")
   }
@@ -166,5 +125,5 @@ pub action bring_back_best() {
 
 fn keep_words(count: Size) {
   saves.save(:move(@round.cut_to(count)))
-  type_in("")
+  clear_draft()
 }

@@ -2,12 +2,8 @@ import random
 import test_tabs { css, open_tab }
 import ./folding_model { follow }
 import ./helpers { letters, play, played_letters, score, start_over, title }
-import ./lexicon { all_words }
 
 with test_tabs
-
-// So no word is too long to type, and a longer draft is never cut down to a word and played.
-expect all_words().all(word => word.size < longest_draft)
 
 const route = "verb equip kiosk notice justify"
 

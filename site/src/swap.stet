@@ -4,6 +4,7 @@ import ./advice { why_not_swapped }
 import ./dragon { SwapRefusal }
 import ./entry { Tiles }
 import ./game
+import ./typing { as_draft }
 
 pub view SwapBox(index: Size, chosen: Str, on.close) {
   var draft = ""
@@ -11,7 +12,7 @@ pub view SwapBox(index: Size, chosen: Str, on.close) {
   live title = "Swap {chosen.upper_ascii()} for"
 
   fn type_in(text: Str) {
-    @draft = game.as_draft(text)
+    @draft = as_draft(text)
     @refusal = none
   }
 
