@@ -3,6 +3,7 @@ import icons { Icon }
 import extra/data_table/pagination { Pagination }
 import widgets/dialog
 import ./miniature { Miniature }
+import ./navigation
 import ./saves
 import ./sheet { Sheet }
 import ./shelves { Keepsake, Shelf, shelves }
@@ -23,7 +24,7 @@ view Album(on.close) {
   live all = shelves(saves.notebook)
 
   fn choose(sheet: Sheet) {
-    saves.open(sheet)
+    navigation.open(sheet)
     on.close()
   }
 

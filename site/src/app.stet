@@ -9,6 +9,7 @@ import ./entry { Entry }
 import ./finder { Finder }
 import ./game
 import ./help { HelpButton }
+import ./navigation
 import ./picture { Picture }
 import ./saves
 import ./score { Result, Score }
@@ -36,7 +37,7 @@ view Page() {
       <tabs.Panel id="kinds" class="table">
         <div class="night">
           <Clouds/>
-          <Board key={saves.sheet.key()} picture={@picture}/>
+          <Board key={navigation.sheet.key()} picture={@picture}/>
         </div>
         <Desk/>
       </tabs.Panel>

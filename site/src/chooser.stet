@@ -3,6 +3,7 @@ import browser
 import icons { Icon }
 import widgets/tabs
 import ./game
+import ./navigation
 import ./saves
 import ./setter { Level }
 import ./sheet { Sheet }
@@ -20,9 +21,9 @@ fn kind_of(sheet: Sheet) -> Kind {
 }
 
 fn choose(kind: Kind) {
-  saves.open(match kind {
+  navigation.open(match kind {
     :level(level) => saves.notebook.first_unsolved(level)
-    :daily => :daily(saves.today() else return)
+    :daily => :daily(navigation.today() else return)
     :doodle => :doodle
   })
 }
@@ -31,7 +32,7 @@ fn choose(kind: Kind) {
 // the click from bubbling too, so this has to capture it. Enter and the space bar also click.
 fn choose_daily_again(clicked: Element?) {
   is_selected_tab = clicked?.get_attribute("aria-selected") == "true"
-  if is_selected_tab and saves.sheet is :daily(_) { choose(:daily) }
+  if is_selected_tab and navigation.sheet is :daily(_) { choose(:daily) }
 }
 
 pub view Kinds() {
@@ -39,7 +40,7 @@ pub view Kinds() {
     id="kinds"
     aria-label="Puzzles"
     items={kinds}
-    selected={kind_of(saves.sheet)}
+    selected={kind_of(navigation.sheet)}
     on.select={choose(value)}
     on.mount={element.on_click(click => choose_daily_again(click.target_element), capture: true)}
   >
@@ -55,14 +56,14 @@ pub view Kinds() {
 
 pub view SheetTitle() {
   <div class="sheet-title">
-    <Step to={saves.previous} label="Previous sheet">
+    <Step to={navigation.previous} label="Previous sheet">
       <Icon name={icons.chevron_left}/>
     </Step>
     <h2>
-      {saves.sheet.title()}
+      {navigation.sheet.title()}
       if game.best is some(best) { " " <small>"Best: {best.in_words()}"</small> }
     </h2>
-    <Step to={saves.next} label="Next sheet"><Icon name={icons.chevron_right}/></Step>
+    <Step to={navigation.next} label="Next sheet"><Icon name={icons.chevron_right}/></Step>
   </div>
 }
 
@@ -71,7 +72,7 @@ view Step(to: Sheet?, label: Str, children: view()) {
     class="ghost icon"
     aria-label={label}
     disabled={to is none}
-    on.click={saves.open(to else return)}
+    on.click={navigation.open(to else return)}
   >
     children()
   </button>

@@ -5,17 +5,19 @@ import ./advice { advise }
 import ./dragon { Dragon, SwapRefusal }
 import ./grid { Corner }
 import ./hint { hint }
+import ./navigation
 import ./round { Round }
 import ./saves
 import ./typing { Field }
 
-pub live puzzle = saves.sheet.puzzle()
+live progress = saves.notebook.progress(navigation.sheet)
+pub live puzzle = navigation.sheet.puzzle()
 pub live pearls: List<Corner> = @puzzle?.pearls else []
-live round = Round(@puzzle, saves.progress.words)
+live round = Round(@puzzle, @progress.words)
 pub live dragon = @round.dragon
 pub live is_solved = @round.is_solved()
-pub live is_helped = saves.progress.is_helped
-pub live best = saves.progress.best(@puzzle)
+pub live is_helped = @progress.is_helped
+pub live best = @progress.best(@puzzle)
 pub live can_bring_back_best = @best?.round is some(it) and it.dragon.words != @dragon.words
 
 pub var shows_route = false
@@ -32,13 +34,13 @@ pub live remark = advise(@dragon, @pearls, @draft, @was_refused)
 
 // A draft is dropped when its sheet is left, or when another tab solves the puzzle.
 task drop_draft {
-  restart on saves.sheet, @is_solved
+  restart on navigation.sheet, @is_solved
 
   clear_draft()
 }
 
 task hide_route {
-  restart on saves.sheet
+  restart on navigation.sheet
 
   @shows_route = false
 }
@@ -71,7 +73,7 @@ fn play_draft() {
   if @draft.is_empty() { return }
   var longer = copy @round
   if longer.play(@draft) {
-    saves.save(:move(longer))
+    saves.save(navigation.sheet, :move(longer))
     clear_draft()
   } else {
     @field.refuse()
@@ -83,14 +85,14 @@ pub fn swap(index: Size, word: Str) -> SwapRefusal? {
   if word == @dragon.words[index] { return none }
   var swapped = copy @round
   refusal = swapped.swap(index, word)
-  if refusal is none { saves.save(:swap(swapped)) }
+  if refusal is none { saves.save(navigation.sheet, :swap(swapped)) }
   refusal
 }
 
 pub fn take_hint() {
   match hint(@puzzle else return, @dragon) {
     some(word) => {
-      saves.save(:help([word]))
+      saves.save(navigation.sheet, :help([word]))
       set_draft(word)
     }
     none => toasts.show("There seems to be no clear way to every pearl from here. Try Undo.")
@@ -99,7 +101,7 @@ pub fn take_hint() {
 
 pub fn toggle_route() {
   @shows_route = not @shows_route
-  if @shown_route is some(route) { saves.save(:help(route.words)) }
+  if @shown_route is some(route) { saves.save(navigation.sheet, :help(route.words)) }
 }
 
 pub fn undo() { keep_words(max(@dragon.words.size - 1, 0)) }
@@ -120,10 +122,10 @@ pub action bring_back_best() {
     if not await dialog.confirm(question, accept: "Bring it back", is_destructive: true) { return }
   }
 
-  saves.save(:best_back)
+  saves.save(navigation.sheet, :best_back)
 }
 
 fn keep_words(count: Size) {
-  saves.save(:move(@round.cut_to(count)))
+  saves.save(navigation.sheet, :move(@round.cut_to(count)))
   clear_draft()
 }

@@ -1,9 +1,5 @@
-// Which sheet is open, and what's been saved for each.
-import locale
-import router
+// Keeps the notebook in the browser's storage, where other tabs may change it too.
 import storage
-import tab
-import time
 import widgets/toasts
 import ./notebook { Notebook, Unsaved }
 import ./round { Round }
@@ -24,46 +20,18 @@ live other_tabs = storage.watch(key, on.outside_change: @stored = read_over(@sto
 
 pub live notebook = @unsaved.over(@stored.notebook)
 
-// This is read once, so that neither midnight nor playing in another tab changes the open sheet.
-var resumed = @stored.notebook.sheet_to_resume(today())
-
-pub live sheet = Sheet.from_key(router.query("sheet") else "") else @resumed
-pub live progress = @notebook.progress(@sheet)
-
-// The player's own date.
-pub fn today() -> time.Date? { locale.local_date(Clock.now()) }
-
-// The open sheet outlasts midnight, but the way to the next daily opens then.
-var shown_date = today()
-pub live previous = @sheet.neighbor(-1, @shown_date)
-pub live next = @sheet.neighbor(1, @shown_date)
-
-// One long wait for midnight would miss it if the device slept, or changed its zone.
-task follow_the_date {
-  restart on @sheet, tab.visible
-
-  loop {
-    @shown_date = today()
-    await sleep(1m - Duration.from_ms(Clock.now().ms().floor_mod(60_000)))
-  }
-}
-
-pub fn open(chosen: Sheet) {
-  if chosen != @sheet { router.push("?sheet={chosen.key()}") }
-}
-
 pub type Change = move(Round) | swap(Round) | best_back | help(given: List<Text>)
 
-pub fn save(change: Change) {
-  shown_words = @progress.words
+pub fn save(sheet: Sheet, change: Change) {
+  shown_words = @notebook.progress(sheet).words
   @stored = read_over(@stored)
   match change {
-    :move(round) => write(round)
+    :move(round) => write(sheet, round)
     // If another tab has just changed the words, this would change more than the chosen one.
-    :swap(round) => if @progress.words == shown_words { write(round) } else { return }
+    :swap(round) => if @notebook.progress(sheet).words == shown_words { write(sheet, round) } else { return }
     // This is looked up afresh, since another tab may have just bettered it.
-    :best_back => write(@progress.best(@sheet.puzzle())?.round else return)
-    :help(given) => @unsaved.give(@sheet, given)
+    :best_back => write(sheet, @notebook.progress(sheet).best(sheet.puzzle())?.round else return)
+    :help(given) => @unsaved.give(sheet, given)
   }
 
   @slot.set(@notebook)
@@ -74,8 +42,8 @@ pub fn save(change: Change) {
   @unsaved = Unsaved {}
 }
 
-fn write(round: Round) {
-  @unsaved.moves.write(@sheet, @progress.after(round, Clock.now().ms()))
+fn write(sheet: Sheet, round: Round) {
+  @unsaved.moves.write(sheet, @notebook.progress(sheet).after(round, Clock.now().ms()))
 }
 
 // Damaged text takes away none of the games that this tab has already read.

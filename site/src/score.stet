@@ -4,8 +4,8 @@ import icons { Icon }
 import widgets/toasts
 import ./advice { against_par }
 import ./game
+import ./navigation
 import ./puzzle { Puzzle }
-import ./saves
 
 pub view Score() {
   strip = game.dragon.strip
@@ -51,8 +51,8 @@ pub view Result(puzzle: Puzzle) {
       </p>
     }
     <div class="row">
-      if saves.next is some(next) {
-        <button class="primary" on.click={saves.open(next)}>
+      if navigation.next is some(next) {
+        <button class="primary" on.click={navigation.open(next)}>
           "Next puzzle"<Icon name={icons.arrow_right}/>
         </button>
       }
@@ -71,8 +71,8 @@ action copy_result(par: Int) {
   scales = game.dragon.strip.scales().with_noun("scale", "scales")
   help = if game.is_helped { " (helped)" } else { "" }
   figures = "{words.with_noun("word", "words")}, {against_par(words, par)}, with {scales}{help}"
-  link = "{window.origin}{window.location.pathname}?sheet={saves.sheet.key()}"
-  if await Clipboard.write("The Paper Dragon, {saves.sheet.title()}: {figures}.\n{link}") {
+  link = "{window.origin}{window.location.pathname}?sheet={navigation.sheet.key()}"
+  if await Clipboard.write("The Paper Dragon, {navigation.sheet.title()}: {figures}.\n{link}") {
     toasts.show("Copied, with a link to this puzzle.", kind: :success)
   } else {
     toasts.show("This browser wouldn't copy it.", kind: :error)

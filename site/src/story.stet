@@ -1,7 +1,7 @@
 // The words that have been played, with the buttons that take them back or help with the next.
 import icons { Icon }
 import ./game
-import ./saves
+import ./navigation
 import ./swap { SwapBox }
 
 pub view Story() {
@@ -21,7 +21,7 @@ view Played() {
   var chosen: Size? = none
 
   task forget_choice {
-    restart on saves.sheet, game.dragon.words
+    restart on navigation.sheet, game.dragon.words
 
     @chosen = none
   }
