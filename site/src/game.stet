@@ -73,7 +73,7 @@ fn play_draft() {
   if @draft.is_empty() { return }
   var longer = copy @round
   if longer.play(@draft) {
-    saves.save(navigation.sheet, :move(longer))
+    save_move(longer)
     clear_draft()
   } else {
     @field.refuse()
@@ -84,15 +84,18 @@ fn play_draft() {
 pub fn swap(index: Size, word: Str) -> SwapRefusal? {
   if word == @dragon.words[index] { return none }
   var swapped = copy @round
-  refusal = swapped.swap(index, word)
-  if refusal is none { saves.save(navigation.sheet, :swap(swapped)) }
-  refusal
+  if swapped.swap(index, word) is some(refusal) { return refusal }
+
+  // If another tab has just changed the words, this would change more than the chosen one.
+  shown = @progress.words
+  saves.save(navigation.sheet, newest => if newest.words == shown { :move(swapped) } else { none })
+  none
 }
 
 pub fn take_hint() {
   match hint(@puzzle else return, @dragon) {
     some(word) => {
-      saves.save(navigation.sheet, :help([word]))
+      save_help([word])
       set_draft(word)
     }
     none => toasts.show("There seems to be no clear way to every pearl from here. Try Undo.")
@@ -101,7 +104,7 @@ pub fn take_hint() {
 
 pub fn toggle_route() {
   @shows_route = not @shows_route
-  if @shown_route is some(route) { saves.save(navigation.sheet, :help(route.words)) }
+  if @shown_route is some(route) { save_help(route.words) }
 }
 
 pub fn undo() { keep_words(max(@dragon.words.size - 1, 0)) }
@@ -122,10 +125,15 @@ pub action bring_back_best() {
     if not await dialog.confirm(question, accept: "Bring it back", is_destructive: true) { return }
   }
 
-  saves.save(navigation.sheet, :best_back)
+  // Best is looked up afresh, since another tab may have just bettered it.
+  saves.save(navigation.sheet, newest => :move(try newest.best(@puzzle)?.round))
 }
 
 fn keep_words(count: Size) {
-  saves.save(navigation.sheet, :move(@round.cut_to(count)))
+  save_move(@round.cut_to(count))
   clear_draft()
 }
+
+fn save_move(round: Round) { saves.save(navigation.sheet, _ => :move(round)) }
+
+fn save_help(given: [Text]) { saves.save(navigation.sheet, _ => :help(given)) }

@@ -2,6 +2,7 @@
 import storage
 import widgets/toasts
 import ./notebook { Notebook, Unsaved }
+import ./progress { Progress }
 import ./round { Round }
 import ./salvage { read_whole, salvage }
 import ./sheet { Sheet }
@@ -10,49 +11,53 @@ const key = "paper-dragon"
 
 data Stored { notebook: Notebook = Notebook {}, last_damaged_text: Text? = none }
 
-var stored = read_over(Stored {})
+var stored = read_storage(Stored {})
 var unsaved = Unsaved {}
 
-// Once a save has failed, a slot stops hearing other tabs, and won't change what they've saved. So
-// this one only writes. It sets damaged text aside first, and tells the player if it can't save.
+// A slot alone would read, write and hear other tabs. But it reads damaged text as no games at all,
+// and once a save has failed, it stops hearing other tabs, and won't change what they've saved. So
+// `read_storage` does the reading, `other_tabs` says when to, and the slot is kept for writing.
+//
+// The slot tells the player if it can't save, and first sets aside any text that it can't read.
+// That's why it's given the page's own reader: the two have to agree on what's damaged.
 live slot = storage.slot(key, Notebook {}, from_text: read_whole(_, known: @stored.notebook))
-live other_tabs = storage.watch(key, on.outside_change: @stored = read_over(@stored))
+live other_tabs = storage.watch(key, on.outside_change: @stored = read_storage(@stored))
 
 pub live notebook = @unsaved.over(@stored.notebook)
 
-pub type Change = move(Round) | swap(Round) | best_back | help(given: List<Text>)
+pub type Change = move(Round) | help(given: List<Text>)
 
-pub fn save(sheet: Sheet, change: Change) {
-  shown_words = @notebook.progress(sheet).words
-  @stored = read_over(@stored)
-  match change {
-    :move(round) => write(sheet, round)
-    // If another tab has just changed the words, this would change more than the chosen one.
-    :swap(round) => if @notebook.progress(sheet).words == shown_words { write(sheet, round) } else { return }
-    // This is looked up afresh, since another tab may have just bettered it.
-    :best_back => write(sheet, @notebook.progress(sheet).best(sheet.puzzle())?.round else return)
-    :help(given) => @unsaved.give(sheet, given)
+// Another tab may have just saved, unheard. So `decide` is shown the sheet's newest game, and
+// returns the change to make to it, or none to save nothing.
+pub fn save(sheet: Sheet, decide: fn(Progress) -> Change?) {
+  @stored = read_storage(@stored)
+  newest = @notebook.progress(sheet)
+  match decide(newest) {
+    some(:move(round)) => @unsaved.moves.write(sheet, newest.after(round, Clock.now().ms()))
+    some(:help(given)) => @unsaved.give(sheet, given)
+    none => return
   }
 
+  write_storage()
+}
+
+// What's in storage wins. The games in `fallback` only make good what damage has taken from it.
+fn read_storage(fallback: Stored) -> Stored {
+  text = Storage.get(:local, key) else return Stored { ..fallback, notebook: Notebook {} }
+  match read_whole(text, known: fallback.notebook) {
+    some(whole) => Stored { ..fallback, notebook: whole }
+    none => Stored { notebook: salvage(text, known: fallback.notebook), last_damaged_text: text }
+  }
+}
+
+// If nothing is written, the changes stay in `unsaved` for the next save.
+fn write_storage() {
   @slot.set(@notebook)
 
   // Over damaged text, a slot skips a save that's the same as the last value that it could read.
   if @slot.has_failed or @slot.is_unreadable { return }
   @stored.notebook = @notebook
   @unsaved = Unsaved {}
-}
-
-fn write(sheet: Sheet, round: Round) {
-  @unsaved.moves.write(sheet, @notebook.progress(sheet).after(round, Clock.now().ms()))
-}
-
-// Damaged text takes away none of the games that this tab has already read.
-fn read_over(known: Stored) -> Stored {
-  text = Storage.get(:local, key) else return Stored { ..known, notebook: Notebook {} }
-  match read_whole(text, known: known.notebook) {
-    some(whole) => Stored { ..known, notebook: whole }
-    none => Stored { notebook: salvage(text, known: known.notebook), last_damaged_text: text }
-  }
 }
 
 task tell_of_damage {
