@@ -38,24 +38,25 @@ pub fn Notebook.write(edit self, sheet: Sheet, progress: Progress) {
   @last_played = sheet.key()
 }
 
-// This notebook with the games of a newer one put over it.
-pub fn Notebook.under(self, newer: Notebook) -> Notebook {
-  claim result.last_played == if newer.last_played == "" { @last_played } else { newer.last_played }
+// The games of both notebooks. Where both have a sheet, the winner's words stand.
+pub fn Notebook.overridden_by(self, winner: Notebook) -> Notebook {
+  claim result.last_played
+    == if winner.last_played == "" { @last_played } else { winner.last_played }
   claim every key: Text {
-    match (@sheets.get(key), newer.sheets.get(key)) {
-      (some(earlier), some(later)) => result.sheets.get(key) is some(kept)
-        and kept == earlier.under(later, Sheet.from_key(key))
-        and kept.words == later.words
-        and (every word in earlier.given + later.given { kept.given.has(word) })
-      (none, some(later)) => result.sheets.get(key) == later
-      (earlier, none) => result.sheets.get(key) == earlier
+    match (@sheets.get(key), winner.sheets.get(key)) {
+      (some(ours), some(theirs)) => result.sheets.get(key) is some(kept)
+        and kept == ours.overridden_by(theirs, Sheet.from_key(key))
+        and kept.words == theirs.words
+        and (every word in ours.given + theirs.given { kept.given.has(word) })
+      (none, some(theirs)) => result.sheets.get(key) == theirs
+      (ours, none) => result.sheets.get(key) == ours
     }
   }
 
-  last_played = if newer.last_played.is_empty() { @last_played } else { newer.last_played }
+  last_played = if winner.last_played.is_empty() { @last_played } else { winner.last_played }
   var both = Notebook { sheets: @sheets, last_played }
-  for key, later in newer.sheets {
-    both.sheets[key] = @sheets.get(key)?.under(later, Sheet.from_key(key)) else later
+  for key, theirs in winner.sheets {
+    both.sheets[key] = @sheets.get(key)?.overridden_by(theirs, Sheet.from_key(key)) else theirs
   }
 
   both
@@ -101,13 +102,14 @@ pub fn Unsaved.give(edit self, sheet: Sheet, words: [Text]) {
   @help.sheets[sheet.key()] = @help.progress(sheet).with_given(words)
 }
 
-// Taking help isn't playing, so that goes underneath, where it can't replace another tab's words.
-pub fn Unsaved.over(self, stored: Notebook) -> Notebook {
+// This tab's moves win over what's stored. Taking help isn't playing, so what's stored wins over
+// that, and it can't replace another tab's words.
+pub fn Unsaved.applied_to(self, stored: Notebook) -> Notebook {
   claim every key, was in stored.sheets {
     result.sheets.get(key) is some(now)
       and now.words == (@moves.sheets.get(key)?.words else was.words)
       and (every word in was.given { now.given.has(word) })
   }
 
-  @help.under(stored).under(@moves)
+  @help.overridden_by(stored).overridden_by(@moves)
 }

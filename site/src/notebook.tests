@@ -39,17 +39,21 @@ test "three tabs' notebooks agree with the model, whichever of their saves fail"
         else => before.words + [next[rng.below(next.size)]]
       }
 
-      tab.moves.write(sheet, tab.over(stored).progress(sheet).after(Round(puzzle, words), step))
+      tab.moves.write(
+        sheet,
+        tab.applied_to(stored).progress(sheet).after(Round(puzzle, words), step),
+      )
       player.lay(words, games, step)
     }
 
     if rng.below(4) == 0 {
-      stored = read_whole(json.encode(tab.over(stored))) else panic("a save was taken for damage")
+      stored =
+        read_whole(json.encode(tab.applied_to(stored))) else panic("a save was taken for damage")
       tab = Unsaved {}
       player.save(edit games)
     }
 
-    (game, kept) = (player.sees(1, games), tab.over(stored).progress(sheet))
+    (game, kept) = (player.sees(1, games), tab.applied_to(stored).progress(sheet))
     best = kept.best(puzzle)
     expect kept.words == game.words and kept.is_helped == game.is_helped
     expect kept.given.sorted() == game.given.sorted()

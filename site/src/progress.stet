@@ -101,23 +101,23 @@ pub fn Progress.after(self, round: Round, now_ms: Int) -> Progress {
   solved.with_best(latest)
 }
 
-// The newer words stand, with the better Best, and the words that were given in either. Setting a
-// puzzle is slow, so that's only done if there are two Bests to compare.
-pub fn Progress.under(self, newer: Progress, sheet: Sheet?) -> Progress {
-  claim result.words == newer.words and result.is_helped == newer.is_helped
+// The winner's words stand, with the better Best, and the words that were given in either. Setting
+// a puzzle is slow, so that's only done if there are two Bests to compare.
+pub fn Progress.overridden_by(self, winner: Progress, sheet: Sheet?) -> Progress {
+  claim result.words == winner.words and result.is_helped == winner.is_helped
   claim every word: Text {
-    result.given.has(word) == (@given.has(word) or newer.given.has(word))
+    result.given.has(word) == (@given.has(word) or winner.given.has(word))
   }
 
-  claim result.saved_best() == @saved_best() or result.saved_best() == newer.saved_best()
-  claim is_no_worse(result, self, sheet?.puzzle()) and is_no_worse(result, newer, sheet?.puzzle())
+  claim result.saved_best() == @saved_best() or result.saved_best() == winner.saved_best()
+  claim is_no_worse(result, self, sheet?.puzzle()) and is_no_worse(result, winner, sheet?.puzzle())
 
-  best = match (@saved_best(), newer.saved_best()) {
+  best = match (@saved_best(), winner.saved_best()) {
     (some(standing), some(rival)) if standing != rival =>
       some(better(sheet?.puzzle(), standing, rival))
     (some(standing), _) => some(standing)
     (none, rival) => rival
   }
 
-  newer.with_best(best).with_given(@given)
+  winner.with_best(best).with_given(@given)
 }

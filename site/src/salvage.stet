@@ -79,7 +79,7 @@ pub fn salvage(text: Str, known: Notebook = Notebook {}) -> Notebook {
     found.sheets[key] = read_game(text[start..=at], sheet, known.progress(sheet)) else continue
   }
 
-  known.under(found)
+  known.overridden_by(found)
 }
 
 fn read_game(text: Str, sheet: Sheet, known: Progress) -> Progress? {
@@ -89,7 +89,7 @@ fn read_game(text: Str, sheet: Sheet, known: Progress) -> Progress? {
 
   // Damage that cuts a dragon short mustn't pass for another tab's Undo.
   if is_intact or not known.words.starts_with(game.words) { return game }
-  game.under(known, sheet)
+  game.overridden_by(known, sheet)
 }
 
 // The name of the member whose value would come next.

@@ -23,7 +23,7 @@ var unsaved = Unsaved {}
 live slot = storage.slot(key, Notebook {}, from_text: read_whole(_, known: @stored.notebook))
 live other_tabs = storage.watch(key, on.outside_change: @stored = read_storage(@stored))
 
-pub live notebook = @unsaved.over(@stored.notebook)
+pub live notebook = @unsaved.applied_to(@stored.notebook)
 
 pub type Change = move(Round) | help(given: List<Text>)
 
