@@ -1,16 +1,15 @@
 // A sheet's best result, and what makes one result better than another.
-import json { Json }
+//
+// A Best has two shapes. A `SavedBest` is what storage says, which is quick to read, but unchecked.
+// `Best(puzzle, saved)` plays its words on the puzzle, to make the one that's ranked and shown.
+// Only progress.stet knows how a SavedBest is spelled in the stored text.
 import ./dragon { Dragon, same_words_same_path }
 import ./puzzle { Puzzle }
 import ./round { Round }
 
-// A result as it's saved. Its scales aren't, so they're always those that its words earn. Its time
-// only settles a tie between two tabs.
-pub data Solve { words: List<Text>, is_helped: Bool, at_ms: Int }
-Solve is Json
-
-// Nothing says that these words solve the puzzle, or do so in this count.
-pub data SavedBest { count: Int, solve: Solve }
+// Nothing says that these words solve the puzzle, or do so in this count. Scales aren't saved, so
+// they're always those that the words earn. The time only settles a tie between two tabs.
+pub data SavedBest { count: Int, words: List<Text>, is_helped: Bool, at_ms: Int }
 
 // A Best with no round is a bare count.
 pub type Best { pub readonly count: Int, pub readonly round: Round?, pub readonly is_helped: Bool }
@@ -24,18 +23,18 @@ pub fn Best.new(puzzle: Puzzle?, saved: SavedBest) -> Best {
   claim result.count == saved.count
   claim if result.round is some(it) {
     it.puzzle == puzzle
-      and it.dragon.words.is_prefix_of(saved.solve.words)
-      and result.is_helped == saved.solve.is_helped
+      and it.dragon.words.is_prefix_of(saved.words)
+      and result.is_helped == saved.is_helped
   }
 
   // Words that do solve the puzzle in that count never become a bare count.
   claim every real: Round {
-    if real.puzzle == puzzle and real.is_solved() and real.dragon.words == saved.solve.words {
+    if real.puzzle == puzzle and real.is_solved() and real.dragon.words == saved.words {
       saved.count != real.dragon.words.size or result.has_words(real.dragon.words)
     }
   }
 
-  round = Round(puzzle, saved.solve.words)
+  round = Round(puzzle, saved.words)
   prove every real: Round {
     if real.puzzle == puzzle and real.dragon.words == round.dragon.words and real.is_solved() {
       round.is_solved()
@@ -45,7 +44,7 @@ pub fn Best.new(puzzle: Puzzle?, saved: SavedBest) -> Best {
   }
 
   if round.is_solved() and round.dragon.words.size == saved.count {
-    Best { count: saved.count, round, is_helped: saved.solve.is_helped }
+    Best { count: saved.count, round, is_helped: saved.is_helped }
   } else {
     Best { count: saved.count, round: none, is_helped: false }
   }
@@ -87,9 +86,9 @@ pub fn Best.in_words(self) -> Text {
 pub fn better(puzzle: Puzzle?, standing: SavedBest, rival: SavedBest) -> SavedBest {
   spec ours = Best(puzzle, standing)
   spec theirs = Best(puzzle, rival)
-  spec wins_a_tie = not is_better(ours, theirs) and rival.solve.at_ms < standing.solve.at_ms
+  spec wins_a_tie = not is_better(ours, theirs) and rival.at_ms < standing.at_ms
   claim result == if is_better(theirs, ours) or wins_a_tie { rival } else { standing }
 
   (a, b) = (Best(puzzle, standing), Best(puzzle, rival))
-  if (b.rank(), rival.solve.at_ms) < (a.rank(), standing.solve.at_ms) { rival } else { standing }
+  if (b.rank(), rival.at_ms) < (a.rank(), standing.at_ms) { rival } else { standing }
 }

@@ -22,7 +22,7 @@ fn kind_of(sheet: Sheet) -> Kind {
 
 fn choose(kind: Kind) {
   navigation.open(match kind {
-    :level(level) => saves.notebook.first_unsolved(level)
+    :level(level) => saves.notebook.first_without_best(level)
     :daily => :daily(navigation.today() else return)
     :doodle => :doodle
   })

@@ -11,17 +11,17 @@ Notebook is Json
 pub fn Notebook.progress(self, sheet: Sheet) -> Progress {
   claim match @sheets.get(sheet.key()) {
     some(saved) => result == saved
-    none => result.words.is_empty() and result.fewest_words is none
+    none => result.words.is_empty() and result.saved_best() is none
   }
 
-  @sheets.get(sheet.key()) else Progress {}
+  @sheets.get(sheet.key()) else Progress()
 }
 
-// A bare count is solved too.
-pub fn Notebook.is_solved(self, sheet: Sheet) -> Bool {
-  claim result == (@sheets.get(sheet.key())?.fewest_words is not none)
+// A bare count is a Best too. The dragon that's on the board has no say in this.
+pub fn Notebook.has_best(self, sheet: Sheet) -> Bool {
+  claim result == (@sheets.get(sheet.key())?.saved_best() is not none)
 
-  @progress(sheet).fewest_words is not none
+  @progress(sheet).best_count() is not none
 }
 
 pub fn Notebook.write(edit self, sheet: Sheet, progress: Progress) {
@@ -78,15 +78,15 @@ pub fn Notebook.sheet_to_resume(self, today: time.Date?) -> Sheet {
   if last is :daily(_) and today is some(date) { :daily(date) } else { last }
 }
 
-pub fn Notebook.first_unsolved(self, level: Level) -> Sheet {
+pub fn Notebook.first_without_best(self, level: Level) -> Sheet {
   claim result is :numbered(its_level, found)
     and its_level == level
-    and (found == last_number or not @is_solved(result))
-    and (every earlier: Number { earlier >= found or @is_solved(:numbered(level, earlier)) })
+    and (found == last_number or not @has_best(result))
+    and (every earlier: Number { earlier >= found or @has_best(:numbered(level, earlier)) })
 
   for number in 1..last_number {
     sheet = Sheet.numbered(level, number)
-    if not @is_solved(sheet) { return sheet }
+    if not @has_best(sheet) { return sheet }
   }
 
   :numbered(level, last_number)

@@ -1,33 +1,52 @@
 // What's kept for one sheet.
 import json { Json }
-import ./best { Best, SavedBest, Solve, better, is_better }
+import ./best { Best, SavedBest, better, is_better }
+import ./dragon { Dragon }
 import ./puzzle { Puzzle }
 import ./round { Round }
 import ./sheet { Sheet }
 
 // Only words are saved. A dragon is grown from them again, so it always keeps the rules.
-pub data Progress {
-  words: List<Text> = [],
+pub type Progress {
+  pub readonly words: List<Text> = [],
   // Whether those words are a helped result. It's settled at the last pearl, so it has to be kept.
-  is_helped: Bool = false,
+  pub readonly is_helped: Bool = false,
+  // A SavedBest is stored in two parts, since an earlier version saved only its count. Players'
+  // notebooks have these names, so they have to stay.
   fewest_words: Int? = none,
   best_solve: Solve? = none,
   // The words that Hint has offered here, or Solution has shown.
-  given: List<Text> = [],
+  pub readonly given: List<Text> = [],
 }
 
-Progress is Json
+pub Progress is Json
 
-// An earlier version saved only the count, and its board may still have the dragon that earned it.
+data Solve { words: List<Text>, is_helped: Bool, at_ms: Int }
+Solve is Json
+
+pub fn Progress.new() -> Progress { Progress {} }
+
+// Where only the count was saved, the board may still have the dragon that earned it.
 pub fn Progress.saved_best(self) -> SavedBest? {
-  on_board = Solve { words: @words, is_helped: @is_helped, at_ms: 0 }
-  SavedBest { count: try @fewest_words, solve: @best_solve else on_board }
+  count = try @fewest_words
+  match @best_solve {
+    some(it) => SavedBest { count, words: it.words, is_helped: it.is_helped, at_ms: it.at_ms }
+    none => SavedBest { count, words: @words, is_helped: @is_helped, at_ms: 0 }
+  }
+}
+
+// This needs no puzzle, and setting one is slow.
+pub fn Progress.best_count(self) -> Int? {
+  claim result == @saved_best()?.count
+
+  @fewest_words
 }
 
 pub fn Progress.best(self, puzzle: Puzzle?) -> Best? { Best(puzzle, try @saved_best()) }
 
 fn Progress.with_best(self, best: SavedBest?) -> Progress {
-  Progress { ..self, fewest_words: best?.count, best_solve: best?.solve }
+  best_solve = best.map(it => Solve { words: it.words, is_helped: it.is_helped, at_ms: it.at_ms })
+  Progress { ..self, fewest_words: best?.count, best_solve }
 }
 
 pub fn Progress.with_given(self, words: [Text]) -> Progress {
@@ -65,8 +84,13 @@ pub fn Progress.after(self, round: Round, now_ms: Int) -> Progress {
   }
 
   // A solve becomes the Best just when it's better. Any other move leaves the Best as it was.
-  spec solve = Solve { words: result.words, is_helped: result.is_helped, at_ms: now_ms }
-  spec earned = SavedBest { count: result.words.size, solve }
+  spec earned = SavedBest {
+    count: result.words.size,
+    words: result.words,
+    is_helped: result.is_helped,
+    at_ms: now_ms,
+  }
+
   spec is_new_best = round.is_solved()
     and not is_best_again
     and (if before is some(best) { is_better(Best(round.puzzle, earned), best) })
@@ -96,7 +120,7 @@ pub fn Progress.after(self, round: Round, now_ms: Int) -> Progress {
 
   is_helped = words.any(word => @given.has(word))
   solved = Progress { ..moved, is_helped }
-  latest = SavedBest { count: words.size, solve: Solve { words, is_helped, at_ms: now_ms } }
+  latest = SavedBest { count: words.size, words, is_helped, at_ms: now_ms }
   if standing is some(best) and not Best(round.puzzle, latest).beats(best) { return solved }
   solved.with_best(latest)
 }
@@ -120,4 +144,37 @@ pub fn Progress.overridden_by(self, winner: Progress, sheet: Sheet?) -> Progress
   }
 
   winner.with_best(best).with_given(@given)
+}
+
+spec fn can_be_played(words: [Text], sheet: Sheet) -> Bool {
+  (any dragon: Dragon { dragon.words == words }) or Round(sheet.puzzle(), words).is_solved()
+}
+
+pub spec fn opens_whole(game: Progress, sheet: Sheet) -> Bool {
+  can_be_played(game.words, sheet)
+    and (if game.fewest_words is some(count) { count >= 1 })
+    and (if game.best_solve is some(it) {
+      game.fewest_words is not none and can_be_played(it.words, sheet)
+    })
+}
+
+// The game without whatever no version of the page could have saved.
+pub fn Progress.mended(self, sheet: Sheet) -> Progress {
+  claim (result == self) == opens_whole(self, sheet)
+
+  words = playable(@words, sheet)
+  if @fewest_words is some(count) and count >= 1 {
+    best_solve = @best_solve.map(it => Solve { ..it, words: playable(it.words, sheet) })
+    Progress { ..self, words, best_solve }
+  } else {
+    Progress { ..self, words, fewest_words: none, best_solve: none }
+  }
+}
+
+// Words after the last pearl aren't damage. Setting a puzzle is slow, so that's asked last.
+fn playable(words: [Text], sheet: Sheet) -> List<Text> {
+  claim (result == words) == can_be_played(words, sheet)
+
+  grown = Dragon.from_words(words).words
+  if grown == words or Round(sheet.puzzle(), words).is_solved() { words } else { grown }
 }

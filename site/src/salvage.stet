@@ -1,23 +1,8 @@
 // Tells whether a notebook's text is damaged, and reads what it can of one that is.
 import json
-import ./best { Solve }
-import ./dragon { Dragon }
 import ./notebook { Notebook }
-import ./progress { Progress }
-import ./round { Round }
+import ./progress { Progress, opens_whole }
 import ./sheet { Sheet }
-
-spec fn can_be_played(words: [Text], sheet: Sheet) -> Bool {
-  (any dragon: Dragon { dragon.words == words }) or Round(sheet.puzzle(), words).is_solved()
-}
-
-spec fn opens_whole(game: Progress, sheet: Sheet) -> Bool {
-  can_be_played(game.words, sheet)
-    and (if game.fewest_words is some(count) { count >= 1 })
-    and (if game.best_solve is some(it) {
-      game.fewest_words is not none and can_be_played(it.words, sheet)
-    })
-}
 
 // This is none if the text is damaged. Growing every dragon at each move would be slow, so the
 // games in `known`, which the tab has already read, are taken to be sound.
@@ -34,31 +19,12 @@ pub fn read_whole(text: Str, known: Notebook = Notebook {}) -> Notebook? {
 fn is_sound(key: Str, game: Progress) -> Bool {
   claim result == (Sheet.from_key(key) is some(its) and its.key() == key and opens_whole(game, its))
 
-  sheet_saved_under(key) is some(sheet) and mended(game, sheet) == game
+  sheet_saved_under(key) is some(sheet) and game.mended(sheet) == game
 }
 
 fn sheet_saved_under(key: Str) -> Sheet? {
   sheet = try Sheet.from_key(key)
   if sheet.key() == key { sheet } else { none }
-}
-
-// The game without whatever no version of the page could have saved.
-fn mended(game: Progress, sheet: Sheet) -> Progress {
-  words = playable(game.words, sheet)
-  if game.fewest_words is some(count) and count >= 1 {
-    best_solve = game.best_solve.map(it => Solve { ..it, words: playable(it.words, sheet) })
-    Progress { ..game, words, best_solve }
-  } else {
-    Progress { ..game, words, fewest_words: none, best_solve: none }
-  }
-}
-
-// Words after the last pearl aren't damage. Setting a puzzle is slow, so that's asked last.
-fn playable(words: [Text], sheet: Sheet) -> List<Text> {
-  claim (result == words) == can_be_played(words, sheet)
-
-  grown = Dragon.from_words(words).words
-  if grown == words or Round(sheet.puzzle(), words).is_solved() { words } else { grown }
 }
 
 // Puts what's left of damaged text over the games that the tab has already read.
@@ -84,7 +50,7 @@ pub fn salvage(text: Str, known: Notebook = Notebook {}) -> Notebook {
 
 fn read_game(text: Str, sheet: Sheet, known: Progress) -> Progress? {
   saved = try json.try_decode<Progress>(text)
-  game = mended(saved, sheet)
+  game = saved.mended(sheet)
   is_intact = (json.decode_strict<Progress>(text) == game) catch _ { false }
 
   // Damage that cuts a dragon short mustn't pass for another tab's Undo.

@@ -1,6 +1,5 @@
 import json
 import test_tabs { BrowserTab, css, open_tab }
-import ./best { Solve }
 import ./helpers {
   damage_notice, open_with, play, played_letters, saved_text, says_damaged, says_unsaved, score,
   store, text_set_aside, title,
@@ -8,19 +7,22 @@ import ./helpers {
 import ./puzzle { Puzzle }
 import ./round { Round }
 
+fn game_of(text: Str) -> Progress {
+  json.try_decode<Progress>(text) else panic("expected a game")
+}
+
 const games: List<(Text, Progress)> = [
-  ("elder-2", Progress { words: ["paper", "tiger"], fewest_words: 11 }),
-  ("doodle", Progress { words: ["doodle", "sheets", "a", "words"] }),
-  ("daily-2027-03-01", Progress { fewest_words: 5 }),
+  ("elder-2", game_of(`{"words":["paper","tiger"],"fewest_words":11}`)),
+  ("doodle", game_of(`{"words":["doodle","sheets","a","words"]}`)),
+  ("daily-2027-03-01", game_of(`{"fewest_words":5}`)),
   (
     "hatchling-1",
-    Progress {
-      fewest_words: 2,
-      best_solve: Solve { words: ["dreamer", "breakfast"], is_helped: true, at_ms: 7 },
-      given: ["dreamer"],
-    },
+    game_of(
+      `{"fewest_words":2,"given":["dreamer"],`
+        + `"best_solve":{"words":["dreamer","breakfast"],"is_helped":true,"at_ms":7}}`
+    ),
   ),
-  ("hatchling-9999", Progress { words: ["a"] }),
+  ("hatchling-9999", game_of(`{"words":["a"]}`)),
 ]
 
 fn entry(game: (Text, Progress)) -> Text { "{json.quote(game.0)}:{json.encode(game.1)}" }
@@ -99,13 +101,10 @@ test "a field from a later version, or a damaged last_played, costs no game" {
   expect found.sheets.keys() == ["doodle"] and found.progress(:doodle).words == ["cat"]
 }
 
-const winning_words: List<Text> = ["bleaker", "find", "abide"]
-
-const solved = Progress {
-  words: winning_words,
-  fewest_words: 3,
-  best_solve: Solve { words: winning_words, is_helped: false, at_ms: 7 },
-}
+const solved = game_of(
+  `{"words":["bleaker","find","abide"],"fewest_words":3,`
+    + `"best_solve":{"words":["bleaker","find","abide"],"is_helped":false,"at_ms":7}}`
+)
 
 // The dragon and the Best that a player would find on the sheet.
 fn as_opened(game: Progress, puzzle: Puzzle?) -> (List<Text>, Text?) {
@@ -114,7 +113,7 @@ fn as_opened(game: Progress, puzzle: Puzzle?) -> (List<Text>, Text?) {
 
 test "a slip anywhere in the text is noticed if it costs anything, and costs no other game" {
   set_time_limit(120s)
-  begun = Progress { words: ["paper", "tiger"], fewest_words: 9 }
+  begun = game_of(`{"words":["paper","tiger"],"fewest_words":9}`)
   played = games[1..3] + [("elder-2", begun), ("hatchling-1", solved)]
   text = text_of(played.map(entry))
   puzzles = played.map(game => Sheet.from_key(game.0)?.puzzle())
@@ -127,7 +126,7 @@ test "a slip anywhere in the text is noticed if it costs anything, and costs no 
     found = whole else salvage(damaged)
     for i, (key, game) in played {
       if whole is none and not damaged.contains(entry(played[i])) { continue }
-      kept = found.sheets.get(key) else Progress {}
+      kept = found.sheets.get(key) else Progress()
       expect as_opened(kept, puzzles[i]) == as_opened(game, puzzles[i])
     }
 
@@ -142,13 +141,14 @@ test "a null, a lost member or a stray key is damage" {
     `{"sheets":null}`,
     text_of([`"doodle":{"words":null}`]),
     text_of([entry(("drake-01", solved))]),
-    text_of([entry(("hatchling-1", Progress { ..solved, fewest_words: none }))]),
+    text_of([entry(("hatchling-1", solved)).replace(`"fewest_words":3,`, "")]),
   )
   expect read_whole(text) is none
 }
 
 test "words after the last pearl aren't damage, even if they couldn't be played" {
-  game = Progress { words: winning_words + [each("banana", "zzz")], fewest_words: 3 }
+  game =
+    game_of(`{"words":["bleaker","find","abide","` + each("banana", "zzz") + `"],"fewest_words":3}`)
   expect read_whole(text_of([entry(("hatchling-1", game))])) is not none
 }
 

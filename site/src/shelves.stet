@@ -25,7 +25,7 @@ pub fn shelves(notebook: Notebook) -> List<Shelf> {
 fn listed(notebook: Notebook, key: Str) -> Sheet? {
   sheet = try Sheet.from_key(key)
   progress = notebook.progress(sheet)
-  is_begun = not progress.words.is_empty() or progress.fewest_words is not none
+  is_begun = not progress.words.is_empty() or progress.best_count() is not none
   if is_begun and sheet.key() == key { sheet } else { none }
 }
 
@@ -33,9 +33,9 @@ fn shelf(title: Str, sheets: [Sheet], notebook: Notebook) -> Shelf {
   Shelf {
     title,
     sheets: sheets.sorted_by(place),
-    solved: sheets.count(sheet => notebook.is_solved(sheet)),
+    solved: sheets.count(sheet => notebook.has_best(sheet)),
     under_par: sheets.count(sheet => {
-      notebook.progress(sheet).fewest_words is some(count)
+      notebook.progress(sheet).best_count() is some(count)
         and sheet.par() is some(par)
         and count < par
     }),
