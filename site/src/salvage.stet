@@ -13,21 +13,20 @@ pub fn read_whole(text: Str, known: Notebook = Notebook {}) -> Notebook? {
 
   whole = json.decode_strict<Notebook>(text) catch _ { return none }
   are_sound = whole.sheets.all((key, game) => known.sheets.get(key) == game or is_sound(key, game))
-  if are_sound and text.contains(`"sheets"`) { whole } else { none }
+  if are_sound and mentions_sheets(text) { whole } else { none }
 }
+
+// Every version saves this member. But it has a default, so text that has lost it still decodes,
+// and would pass for a notebook with no games. Only the text shows the difference.
+fn mentions_sheets(text: Str) -> Bool { text.contains(`"sheets"`) }
 
 fn is_sound(key: Str, game: Progress) -> Bool {
   claim result == (Sheet.from_key(key) is some(its) and its.key() == key and opens_whole(game, its))
 
-  sheet_saved_under(key) is some(sheet) and game.mended(sheet) == game
+  Sheet.saved_under(key) is some(sheet) and game.mended(sheet) == game
 }
 
-fn sheet_saved_under(key: Str) -> Sheet? {
-  sheet = try Sheet.from_key(key)
-  if sheet.key() == key { sheet } else { none }
-}
-
-// Puts what's left of damaged text over the games that the tab has already read.
+// What's left of damaged text, which wins over the games that the tab has already read.
 //
 // The text may not be JSON at all, so this tries each pair of braces that follows a sheet's key. It
 // pays no heed to strings, since no word holds a brace, and a stray quote would hide all the rest.
@@ -38,7 +37,7 @@ pub fn salvage(text: Str, known: Notebook = Notebook {}) -> Notebook {
     if byte != '}' { continue }
     start = open_braces.pop() else continue
     key = name_at_end(text[..start]) else continue
-    sheet = sheet_saved_under(key) else continue
+    sheet = Sheet.saved_under(key) else continue
 
     // Damage can give another game this key. One that solves the puzzle is the sheet's own.
     if found.sheets.get(key)?.best(sheet.puzzle())?.round is not none { continue }
@@ -48,14 +47,20 @@ pub fn salvage(text: Str, known: Notebook = Notebook {}) -> Notebook {
   known.overridden_by(found)
 }
 
+// This decodes leniently, so that a field that it doesn't know costs none of the others.
 fn read_game(text: Str, sheet: Sheet, known: Progress) -> Progress? {
-  saved = try json.try_decode<Progress>(text)
-  game = saved.mended(sheet)
-  is_intact = (json.decode_strict<Progress>(text) == game) catch _ { false }
+  game = (try json.try_decode<Progress>(text)).mended(sheet)
 
-  // Damage that cuts a dragon short mustn't pass for another tab's Undo.
-  if is_intact or not known.words.starts_with(game.words) { return game }
-  game.overridden_by(known, sheet)
+  // Damage that cuts a dragon short mustn't pass for another tab's Undo. So here the words that
+  // this tab knows win, though the text is newer.
+  was_cut_short = known.words.starts_with(game.words) and not is_intact(text, game)
+  if was_cut_short { game.overridden_by(known, sheet) } else { game }
+}
+
+// Whether the game is all that its text holds. A lenient reading doesn't say what it skipped, so
+// this takes a strict one.
+fn is_intact(text: Str, game: Progress) -> Bool {
+  (json.decode_strict<Progress>(text) == game) catch _ { false }
 }
 
 // The name of the member whose value would come next.

@@ -30,6 +30,12 @@ pub fn Sheet.from_key(key: Str) -> Sheet? {
   }
 }
 
+// An address may call a sheet "drake-01" too, but its game is only ever saved under its own key.
+pub fn Sheet.saved_under(key: Str) -> Sheet? {
+  sheet = try Sheet.from_key(key)
+  if sheet.key() == key { sheet } else { none }
+}
+
 // So a link opens the sheet that it was made from.
 pub proof fn a_key_names_its_sheet(sheet: Sheet) { claim Sheet.from_key(sheet.key()) == sheet }
 

@@ -21,12 +21,11 @@ pub fn shelves(notebook: Notebook) -> List<Shelf> {
   numbered + [shelf("Daily", sheets.filter(sheet => sheet is :daily(_)), notebook)]
 }
 
-// "drake-01" reads as a sheet too, but the page never opens what's saved under it.
 fn listed(notebook: Notebook, key: Str) -> Sheet? {
-  sheet = try Sheet.from_key(key)
+  sheet = try Sheet.saved_under(key)
   progress = notebook.progress(sheet)
   is_begun = not progress.words.is_empty() or progress.best_count() is not none
-  if is_begun and sheet.key() == key { sheet } else { none }
+  if is_begun { sheet } else { none }
 }
 
 fn shelf(title: Str, sheets: [Sheet], notebook: Notebook) -> Shelf {
