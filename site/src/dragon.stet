@@ -1,8 +1,7 @@
 // A dragon is a strip that's made of whole words from the list.
 import ./lexicon { is_listed }
 import ./strip {
-  Mismatch, Strip, is_first_mismatch, same_letters_same_path, same_turns_same_path,
-  starts_by_folding_like, would_collide,
+  Mismatch, Strip, is_first_mismatch, same_turns_same_path, starts_by_folding_like, would_collide,
 }
 
 // A collision holds the position of the offending letter in its word.
@@ -157,7 +156,7 @@ pub proof fn same_words_same_path(a: Dragon, b: Dragon) {
   claim a.strip.folds.size == b.strip.folds.size
   claim every i in 0..a.strip.folds.size { a.strip.folds[i].at == b.strip.folds[i].at }
 
-  same_letters_same_path(a.strip, b.strip, a.strip.folds.size)
+  same_turns_same_path(a.strip, b.strip, a.strip.folds.size)
 }
 
 // Whether `whole` has the words of `part`, and then this one.
@@ -180,7 +179,7 @@ proof fn the_next_letter_fits(whole: Dragon, part: Dragon, word: Str, tried: Str
   rest = whole.words[part.words.size + 1..]
   prove spelling(whole.words) == spelling(part.words) + word.bytes + spelling(rest)
   prove start == spelling(part.words).size and start + word.size <= whole.strip.folds.size
-  same_letters_same_path(tried, whole.strip, start + at)
+  same_turns_same_path(tried, whole.strip, start + at)
   prove whole.strip.folds[start + at].letter == word[at]
 }
 

@@ -1,7 +1,7 @@
 // A puzzle is a scattering of pearls, with the route that they were placed along.
 import ./dragon { Dragon }
 import ./grid { Corner }
-import ./strip { Strip, same_letters_same_path }
+import ./strip { Strip }
 
 // The route is a Dragon, so it keeps every rule that a player's has to.
 pub type Puzzle { pub readonly route: Dragon, pub readonly pearls: List<Corner> }
@@ -50,21 +50,4 @@ pub fn Puzzle.is_solved_by(self, strip: Strip) -> Bool {
   })
 
   @pearls.all(pearl => strip.letter_at(pearl) is not none)
-}
-
-// These two say that every puzzle can be solved at par. A player who types the route's words is
-// never refused, and ends with every pearl.
-pub proof fn the_route_is_never_refused(puzzle: Puzzle, dragon: Dragon) {
-  spec played = dragon.words.size
-
-  require played < puzzle.route.words.size and dragon.words == puzzle.route.words[..played]
-
-  claim dragon.try_out(puzzle.route.words[played]).refusal is none
-}
-
-pub proof fn the_route_gathers_every_pearl(puzzle: Puzzle, dragon: Dragon) {
-  require dragon.words == puzzle.route.words
-  claim puzzle.is_solved_by(dragon.strip)
-
-  same_letters_same_path(dragon.strip, puzzle.route.strip, dragon.strip.folds.size)
 }

@@ -1,7 +1,7 @@
 // A round is the play on one sheet: a dragon, and the puzzle that it's chasing, if there is one.
 import ./dragon { Dragon, SwapRefusal, fold_alike, goes_on_with, same_words_same_path, spelling }
 import ./puzzle { Puzzle }
-import ./strip { same_letters_same_path }
+import ./strip { same_turns_same_path }
 
 spec fn has_every_pearl(puzzle: Puzzle?, dragon: Dragon) -> Bool {
   puzzle is some(it)
@@ -117,7 +117,7 @@ proof fn pearls_stay_gathered(puzzle: Puzzle?, earlier: Dragon, later: Dragon) {
 
   rest = later.words[earlier.words.size..]
   prove later.words == earlier.words + rest
-  same_letters_same_path(earlier.strip, later.strip, earlier.strip.folds.size)
+  same_turns_same_path(earlier.strip, later.strip, earlier.strip.folds.size)
 }
 
 // The round as it was after its first `count` words.
@@ -162,5 +162,5 @@ proof fn the_last_pearl_waits(puzzle: Puzzle, earlier: Dragon) {
 
   // No word is empty, so the route's last letter is still to come, and its corner is new.
   prove size < route.strip.folds.size
-  same_letters_same_path(earlier.strip, route.strip, size)
+  same_turns_same_path(earlier.strip, route.strip, size)
 }

@@ -299,18 +299,7 @@ pub fn Strip.respell(edit self, start: Size, letters: [u8]) -> Mismatch? {
   none
 }
 
-// Two strips that begin with the same letters lie along the same path.
-pub proof fn same_letters_same_path(a: Strip, b: Strip, size: Int) {
-  require 0 <= size <= a.folds.size and size <= b.folds.size
-  require every i in 0..size { a.folds[i].letter == b.folds[i].letter }
-  claim every i in 0..size {
-    a.folds[i].at == b.folds[i].at and a.folds[i].leaving == b.folds[i].leaving
-  }
-
-  if size > 0 { same_letters_same_path(a, b, size - 1) }
-}
-
-// So do two whose letters only turn the same way.
+// Two strips whose first letters turn the same way, as equal letters do, lie along the same path.
 pub proof fn same_turns_same_path(a: Strip, b: Strip, size: Int) {
   require 0 <= size <= a.folds.size and size <= b.folds.size
   require every i in 0..size { turn_for(a.folds[i].letter) == turn_for(b.folds[i].letter) }
