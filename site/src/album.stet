@@ -41,12 +41,12 @@ view Album(on.close) {
         "and solve it to keep your best dragon here."
       </p>
     } else {
-      for shelf in @all { <Group shelf={shelf} on.choose={choose(value)}/> }
+      for shelf in @all { <AlbumShelf shelf={shelf} on.choose={choose(value)}/> }
     }
   </dialog.Dialog>
 }
 
-view Group(shelf: Shelf, on.choose: Sheet) {
+view AlbumShelf(shelf: Shelf, on.choose: Sheet) {
   var wanted_page = 1
 
   // Another tab can shorten the shelf while it's open.
@@ -70,13 +70,13 @@ view Group(shelf: Shelf, on.choose: Sheet) {
     }
     <ul>
       for sheet in @shown key sheet.key() {
-        <li><Entry sheet={sheet} on.choose={on.choose(sheet)}/></li>
+        <li><KeepsakeButton sheet={sheet} on.choose={on.choose(sheet)}/></li>
       }
     </ul>
   </section>
 }
 
-view Entry(sheet: Sheet, on.choose) {
+view KeepsakeButton(sheet: Sheet, on.choose) {
   live puzzle = sheet.puzzle()
   live progress = saves.notebook.progress(sheet)
   live keepsake = @puzzle.map(it => Keepsake(it, @progress))

@@ -5,7 +5,7 @@ with test_tabs
 
 fn titles(tab: BrowserTab) -> List<Text> { tab.texts(css(".keepsake b")) }
 
-fn entry(title: Str) -> Text { css(".keepsake b", text: title) }
+fn keepsake(title: Str) -> Text { css(".keepsake b", text: title) }
 
 test "the album lists what's been played, with each Best, and opens a sheet as it was left" {
   set_time_limit(120s)
@@ -52,7 +52,7 @@ test "the album lists what's been played, with each Best, and opens a sheet as i
   expect tab.count(css("{first} .pearl[cx='200'][cy='300']")) == 1
   expect tab.count(css(".album .scale")) == 1
 
-  tab.click(entry("Hatchling 1"))
+  tab.click(keepsake("Hatchling 1"))
   expect tab.count(css(".album")) == 0 and title(tab) == "Hatchling 1 Best: 3 words, 0 scales"
   expect played_letters(tab) == "" and tab.is_visible("Bring back best")
 }

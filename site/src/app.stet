@@ -8,7 +8,7 @@ import ./clouds { Clouds }
 import ./entry { Entry }
 import ./finder { Finder }
 import ./game
-import ./help { HelpButton }
+import ./how_to_play { HowToPlayButton }
 import ./navigation
 import ./picture { Picture }
 import ./saves
@@ -31,7 +31,7 @@ view Page() {
     <header>
       <h1>"The Paper Dragon"</h1>
       <Kinds/>
-      <div class="corner"><AlbumButton/><HelpButton/></div>
+      <div class="corner"><AlbumButton/><HowToPlayButton/></div>
     </header>
     <main>
       <tabs.Panel id="kinds" class="table">

@@ -16,7 +16,10 @@ test "the examples show what their captions say" {
 test "the rules explain swapping, Best and help" {
   tab = open_tab("/")
   tab.click("How to play")
-  expect tab.has_text(css(".help"), "to swap it for one that folds the same way")
-  expect tab.has_text(css(".help"), "Fewer words is better, then unhelped, then more scales.")
-  expect tab.has_text(css(".help"), "A result is helped if it holds a word that was given")
+  expect tab.has_text(css(".how-to-play"), "to swap it for one that folds the same way")
+  expect tab.has_text(
+    css(".how-to-play"),
+    "Fewer words is better, then unhelped, then more scales.",
+  )
+  expect tab.has_text(css(".how-to-play"), "A result is helped if it holds a word that was given")
 }

@@ -1,4 +1,4 @@
-.help { width: min(52rem, 100vw - 1.5rem); max-width: none }
+.how-to-play { width: min(52rem, 100vw - 1.5rem); max-width: none }
 
 h2 {
   font-size: 1.6rem;

@@ -7,14 +7,14 @@ import ./grid { Corner }
 import ./lexicon { all_words }
 import ./picture { Picture }
 
-pub view HelpButton() {
+pub view HowToPlayButton() {
   var is_open = false
 
   <button class="ghost" aria-label="How to play" on.click={@is_open = true}>
     <Icon name={icons.circle_help}/><span class="wide-only">"How to play"</span>
   </button>
   if @is_open {
-    <dialog.Dialog class="help" aria-label="The rules" on.close={@is_open = false}>
+    <dialog.Dialog class="how-to-play" aria-label="The rules" on.close={@is_open = false}>
       <h2 tabindex="-1" autofocus>"How to play"</h2>
       <p>
         "Grow a dragon that passes through every pearl, in as few words as you can. Par is how many "
