@@ -66,6 +66,7 @@ h1 {
   padding: 0;
 }
 
+/* The sky is behind the board, and behind the examples in How to play. */
 .night {
   position: relative;
   container-type: size;
@@ -74,28 +75,6 @@ h1 {
   background: radial-gradient(circle at 50% 40%, #26336b, var(--night) 80%);
   color-scheme: dark;
 }
-
-/* The drawing is square, so the zoom buttons get a strip of their own where the board is longer. */
-#board {
-  display: grid;
-  grid-template: minmax(0, 1fr) / minmax(0, 1fr);
-}
-
-#board .zoomable-frame { container-type: size }
-
-#board .zoomable-buttons {
-  position: static;
-  flex-direction: row-reverse;
-  margin: 0.25rem 0.5rem 0.5rem 0.25rem;
-}
-
-@container (orientation: landscape) {
-  #board { grid-auto-flow: column }
-  #board .zoomable-buttons { flex-direction: column-reverse }
-}
-
-/* Until the board is zoomed, only the button that zooms in shows. */
-.night button:is(:disabled, [aria-disabled="true"]) { opacity: 0 }
 
 .desk {
   display: flex;

@@ -1,3 +1,27 @@
+/* Zoomable makes the board's own elements, so these rules need :global to reach them. */
+
+/* The drawing is square, so the zoom buttons get a strip of their own where the board is longer. */
+:global(#board) {
+  display: grid;
+  grid-template: minmax(0, 1fr) / minmax(0, 1fr);
+}
+
+:global(#board .zoomable-frame) { container-type: size }
+
+:global(#board .zoomable-buttons) {
+  position: static;
+  flex-direction: row-reverse;
+  margin: 0.25rem 0.5rem 0.5rem 0.25rem;
+}
+
+@container (orientation: landscape) {
+  :global(#board) { grid-auto-flow: column }
+  :global(#board .zoomable-buttons) { flex-direction: column-reverse }
+}
+
+/* Until the board is zoomed, only the button that zooms in shows. */
+:global(#board button:is(:disabled, [aria-disabled="true"])) { opacity: 0 }
+
 svg[role="img"] {
   display: block;
   width: 100%;
