@@ -20,6 +20,9 @@ import ./typing { plain_letter }
 // progress.stet and notebook.stet, whose claims protect the other sheets and the best results.
 claim never uses Storage.set except [saves.save]
 
+// No save goes over another tab's games without reading them first.
+claim before saves.save(_, _) { saves.catch_up called }
+
 live picture = Picture {
   ..Picture(game.dragon, finder.previewed else game.draft, game.pearls),
   route: game.shown_route?.strip.corners() else [],

@@ -73,7 +73,7 @@ fn play_draft() {
   if @draft.is_empty() { return }
   var longer = copy @round
   if longer.play(@draft) {
-    save_move(longer)
+    save(:move(longer))
     clear_draft()
   } else {
     @field.refuse()
@@ -88,14 +88,15 @@ pub fn swap(index: Size, word: Str) -> SwapRefusal? {
 
   // If another tab has just changed the words, this would change more than the chosen one.
   shown = @progress.words
-  saves.save(navigation.sheet, newest => if newest.words == shown { :move(swapped) } else { none })
+  saves.catch_up()
+  if @progress.words == shown { saves.save(navigation.sheet, :move(swapped)) }
   none
 }
 
 pub fn take_hint() {
   match hint(@puzzle else return, @dragon) {
     some(word) => {
-      save_help([word])
+      save(:help([word]))
       set_draft(word)
     }
     none => toasts.show("There seems to be no clear way to every pearl from here. Try Undo.")
@@ -104,7 +105,7 @@ pub fn take_hint() {
 
 pub fn toggle_route() {
   @shows_route = not @shows_route
-  if @shown_route is some(route) { save_help(route.words) }
+  if @shown_route is some(route) { save(:help(route.words)) }
 }
 
 pub fn undo() { keep_words(max(@dragon.words.size - 1, 0)) }
@@ -125,15 +126,17 @@ pub action bring_back_best() {
     if not await dialog.confirm(question, accept: "Bring it back", is_destructive: true) { return }
   }
 
-  // Best is looked up afresh, since another tab may have just bettered it.
-  saves.save(navigation.sheet, newest => :move(try newest.best(@puzzle)?.round))
+  // Another tab may have just bettered the Best.
+  saves.catch_up()
+  if @best?.round is some(it) { saves.save(navigation.sheet, :move(it)) }
 }
 
 fn keep_words(count: Size) {
-  save_move(@round.cut_to(count))
+  save(:move(@round.cut_to(count)))
   clear_draft()
 }
 
-fn save_move(round: Round) { saves.save(navigation.sheet, _ => :move(round)) }
-
-fn save_help(given: [Text]) { saves.save(navigation.sheet, _ => :help(given)) }
+fn save(change: saves.Change) {
+  saves.catch_up()
+  saves.save(navigation.sheet, change)
+}

@@ -2,7 +2,6 @@
 import storage
 import widgets/toasts
 import ./notebook { Notebook, Unsaved }
-import ./progress { Progress }
 import ./round { Round }
 import ./salvage { read_whole, salvage }
 import ./sheet { Sheet }
@@ -21,21 +20,23 @@ var unsaved = Unsaved {}
 // The slot tells the player if it can't save, and first sets aside any text that it can't read.
 // That's why it's given the page's own reader: the two have to agree on what's damaged.
 live slot = storage.slot(key, Notebook {}, from_text: read_whole(_, known: @stored.notebook))
-live other_tabs = storage.watch(key, on.outside_change: @stored = read_storage(@stored))
+live other_tabs = storage.watch(key, on.outside_change: catch_up())
 
 pub live notebook = @unsaved.applied_to(@stored.notebook)
 
+// Another tab may have just saved, unheard. So this comes before every save, as app.stet claims.
+// It's a step of its own, since some moves depend on what it finds.
+pub fn catch_up() { @stored = read_storage(@stored) }
+
 pub type Change = move(Round) | help(given: List<Text>)
 
-// Another tab may have just saved, unheard. So `decide` is shown the sheet's newest game, and
-// returns the change to make to it, or none to save nothing.
-pub fn save(sheet: Sheet, decide: fn(Progress) -> Change?) {
-  @stored = read_storage(@stored)
-  newest = @notebook.progress(sheet)
-  match decide(newest) {
-    some(:move(round)) => @unsaved.moves.write(sheet, newest.after(round, Clock.now().ms()))
-    some(:help(given)) => @unsaved.give(sheet, given)
-    none => return
+pub fn save(sheet: Sheet, change: Change) {
+  match change {
+    :move(round) => {
+      game = @notebook.progress(sheet).after(round, Clock.now().ms())
+      @unsaved.moves.write(sheet, game)
+    }
+    :help(given) => @unsaved.give(sheet, given)
   }
 
   write_storage()
